@@ -1,0 +1,24 @@
+import ./lens { Lens, first_place, highest, last_place }
+
+test "the sun rises in the east, is overhead at noon and sets in the west" {
+  expect [angle_at(300.0), angle_at(510.0), angle_at(720.0), angle_at(1140.0)]
+    == [-90.0, -45.0, 0.0, 90.0]
+  expect [minute_at(-90.0), minute_at(-45.0), minute_at(90.0)] == [300, 510, 1140]
+  expect rays_at(400.0).all(ray => ray.heading.x > 0.0 and ray.heading.y < 0.0)
+}
+
+test "at noon, ten meters of ground get twenty warmth in a tick" {
+  above = rays_at(720.0).filter(ray => 30.0 <= ray.origin.x < 40.0)
+  expect above.sum(ray => ray.energy) == 20 * sparks_per_warmth
+}
+
+test "the sun on the horizon has two fifths of its strength" {
+  expect rays_at(300.0)[0].energy * 5 == rays_at(720.0)[0].energy * 2
+}
+
+test "the sunlight reaches a lens in the furthest corner of the sky" {
+  corner = Vector(F64(each(first_place, last_place)), F64(highest))
+  expect Lens.all.all(it => (corner - sky_center).length() + F64(it.swing()) < F64(sky_radius))
+}
+
+expect clock(365) == "06:05"
