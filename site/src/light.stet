@@ -1,0 +1,130 @@
+// Follows a ray from the sun, through whatever glass it meets, to where it ends.
+import ./arc { Arc }
+import ./lens { Lens, Mount }
+import ./optics { Sparks }
+import ./sun { Ray }
+import ./town { Building }
+import ./vector { Vector }
+
+// A ray that's still bouncing about inside a lens after this many legs is absorbed there.
+const most_legs = 24
+
+// A ray that meets nothing in this many meters has left for the sky.
+const horizon = 400.0
+
+pub type Surface = face(Lens) | rim | roof(Building) | wall(Building) | ground | sky
+
+pub fn Surface.building(self) -> Building? {
+  match self {
+    :roof(building) | :wall(building) => building
+    else => none
+  }
+}
+
+// A building or a lens. It fits inside its circle, so most rays can pass it with one quick test.
+data Solid { center: Vector, radius: F64, sides: List<Side> }
+data Side { arc: Arc, surface: Surface }
+
+// Everything that stands in the light's way.
+pub type Scene { solids: List<Solid> }
+
+pub fn Scene.new(mounts: [Mount]) -> Scene {
+  Scene { solids: mounts.map(solid_lens) + Building.all.map(solid_building) }
+}
+
+fn solid_lens(mount: Mount) -> Solid {
+  glass = mount.glass()
+  faces = [glass.front, glass.back].map(arc => Side { arc, surface: :face(mount.lens) })
+  rims = [glass.east_rim, glass.west_rim].map(arc => Side { arc, surface: :rim })
+  Solid { center: mount.pivot(), radius: F64(mount.lens.swing()), sides: faces + rims }
+}
+
+fn solid_building(building: Building) -> Solid {
+  walls = building.walls().map(arc => Side { arc, surface: :wall(building) })
+  roof = building.roofline().map(arc => Side { arc, surface: :roof(building) })
+  Solid {
+    center: Vector(building.middle(), building.ridge / 2.0),
+    radius: F64(building.width).hypot(building.ridge) / 2.0,
+    sides: walls + roof,
+  }
+}
+
+data Hit { distance: F64, surface: Surface, outward: Vector = Vector(0.0, 1.0) }
+
+fn Scene.first_hit(self, ray: Ray) -> Hit {
+  var hit = Hit { distance: horizon, surface: :sky }
+  if ray.origin.y + ray.heading.y * horizon < 0.0 {
+    hit = Hit { distance: -ray.origin.y / ray.heading.y, surface: :ground }
+  }
+
+  for solid in @solids {
+    if (ray.heading.cross(solid.center) - ray.heading.cross(ray.origin)).abs() > solid.radius {
+      continue
+    }
+
+    for side in solid.sides {
+      distance = side.arc.distance_along(ray.origin, ray.heading) else continue
+      if distance >= hit.distance { continue }
+      outward = side.arc.normal_at(ray.origin + ray.heading * distance)
+      hit = Hit { distance, surface: side.surface, outward }
+    }
+  }
+
+  hit
+}
+
+// The ray that goes on from a lens's face. What the face reflects of a ray that does get through is
+// too faint to follow, and is lost.
+fn cross_face(ray: Ray, point: Vector, outward: Vector, lens: Lens) -> Ray {
+  claim result.energy <= ray.energy
+
+  is_entering = ray.heading.dot(outward) < 0.0
+  (normal, from, into) = if is_entering {
+    (-outward, 1.0, lens.index)
+  } else {
+    (outward, lens.index, 1.0)
+  }
+
+  heading = optics.refract(ray.heading, normal, from, into) else return Ray {
+    origin: point,
+    heading: optics.reflect(ray.heading, normal),
+    energy: ray.energy,
+  }
+
+  share = optics.transmitted(ray.heading.dot(normal), heading.dot(normal), from, into)
+  energy = optics.dimmed(optics.dimmed(ray.energy, share), lens.clarity)
+  Ray { origin: point, heading, energy }
+}
+
+// A straight stretch of a ray's path.
+pub data Leg { from: Vector, to: Vector, energy: Sparks }
+
+// Where a path ends, with how much energy, and the last lens that it met.
+pub data Landing { surface: Surface, point: Vector, energy: Sparks, lens: Lens? }
+
+pub data Trace { legs: List<Leg>, landing: Landing }
+
+pub fn Scene.trace(self, sunbeam: Ray) -> Trace {
+  // Lenses never add energy, either to what's drawn or to what's delivered.
+  claim result.landing.energy <= sunbeam.energy
+  claim every leg in result.legs { result.landing.energy <= leg.energy <= sunbeam.energy }
+  claim every i in 1..result.legs.size { result.legs[i].energy <= result.legs[i - 1].energy }
+
+  // Only glass takes any away.
+  claim if result.landing.lens is none { result.landing.energy == sunbeam.energy }
+
+  var ray = sunbeam, legs = List<Leg>()
+  var last_lens: Lens? = none
+  loop {
+    hit = @first_hit(ray)
+    point = ray.origin + ray.heading * hit.distance
+    legs.push(Leg { from: ray.origin, to: point, energy: ray.energy })
+    if hit.surface is :face(lens) and legs.size < most_legs {
+      ray = cross_face(ray, point, hit.outward, lens)
+      last_lens = lens
+    } else {
+      landing = Landing { surface: hit.surface, point, energy: ray.energy, lens: last_lens }
+      return Trace { legs, landing }
+    }
+  }
+}

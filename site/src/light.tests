@@ -1,0 +1,115 @@
+import ./sun { Minute }
+
+fn from_above(mounts: [Mount], x: F64) -> Trace {
+  Scene(mounts).trace(Ray { origin: Vector(x, 90.0), heading: Vector(0.0, -1.0), energy: 1000 })
+}
+
+fn last_heading(path: Trace) -> Vector {
+  leg = path.legs[path.legs.size - 1]
+  (leg.to - leg.from).unit()
+}
+
+test "with no lenses, a ray lands whole on the first thing in its way" {
+  expect from_above([], 65.0).landing
+    is Landing { surface: :roof(:bakery), energy: 1000, lens: none, .. }
+  expect from_above([], 85.0).landing.surface == :ground
+
+  level = Ray { origin: Vector(-20.0, 2.0), heading: Vector(1.0, 0.0), energy: 1000 }
+  expect Scene([]).trace(level).landing.surface == :wall(:barn)
+  expect Scene([]).trace(Ray { ..level, origin: Vector(-20.0, 12.0) }).landing.surface == :sky
+}
+
+test "a flat pane shifts a ray sideways without turning it" {
+  path = from_above([Mount { lens: :left_reader, place: 85, height: 30, tilt: 45, curve: 0 }], 85.0)
+
+  // For half a meter of glass at 45 degrees, that's 0.5 sin(45 - 28.13) / cos(28.13).
+  expect (path.landing.point.x - 85.0).to_fixed(3) == "-0.165"
+  expect last_heading(path).x.abs() < 1e-12
+}
+
+test "each face takes 4%, and smoked glass takes 30% more" {
+  pane = Mount { lens: :left_reader, place: 85, height: 30, curve: 0 }
+  expect from_above([pane], 85.0).legs.map(leg => leg.energy) == [1000, 960, 921]
+  expect from_above([Mount { ..pane, lens: :smoked }], 85.0).legs.map(leg => leg.energy)
+    == [1000, 672, 451]
+}
+
+test "a lens has the focal length that the lensmaker's equation gives" {
+  // The radii are 27.27 m and -27.27 m, and the glass is 2.9 m and 0.5 m thick.
+  (curve, focal_length) = each((50, "27.76"), (-50, "-27.18"))
+  heading =
+    last_heading(from_above([Mount { lens: :left_reader, place: 85, height: 40, curve }], 85.01))
+  expect (0.01 * heading.y / heading.x).to_fixed(2) == focal_length
+}
+
+test "a flat half-moon is a prism, which turns light toward its thick side" {
+  // Its faces are 24.19 degrees apart.
+  (lens, degrees) = each((Lens.east_moon, "-17.9"), (Lens.west_moon, "17.9"))
+  heading = last_heading(from_above([Mount { lens, place: 85, height: 40, curve: 0 }], 85.0))
+  expect heading.x.asin().to_degrees().to_fixed(1) == degrees
+}
+
+test "a lens that's edge on to the sun stops light with its rim" {
+  mount = Mount { lens: :monocle, place: 67, height: 30, tilt: 90 }
+  expect from_above([mount], 67.0).landing.surface == :rim
+}
+
+test "a ray goes through one lens and then the next, whichever was mounted first" {
+  upper = Mount { lens: :left_reader, place: 67, height: 45 }
+  lower = Mount { lens: :right_reader, place: 67, height: 25 }
+  path = from_above(each([upper, lower], [lower, upper]), 67.0)
+  expect path.legs.map(leg => leg.energy) == [1000, 960, 921, 884, 848]
+  expect path.landing.lens == :right_reader
+}
+
+// The rest is a slow model of the glass, which knows it only as a polygon of many sides.
+
+fn polygon(mount: Mount) -> List<(Vector, Vector)> {
+  corners = mount.glass().front.points(400) + mount.glass().back.points(400)
+  List.filled_by(corners.size, i => (corners[i], corners[(i + 1) % corners.size]))
+}
+
+fn is_inside(sides: [(Vector, Vector)], point: Vector) -> Bool {
+  crossings = sides.count(
+    ((a, b)) => (a.y > point.y) != (b.y > point.y)
+      and point.x < a.x + (b.x - a.x) * (point.y - a.y) / (b.y - a.y)
+  )
+  crossings % 2 == 1
+}
+
+fn distance_to_side(side: (Vector, Vector), point: Vector) -> F64 {
+  along = side.1 - side.0
+  part = ((point - side.0).dot(along) / along.dot(along)).clamp(0.0, 1.0)
+  (side.0 + along * part - point).length()
+}
+
+// Tenths of a meter to one side of the lens's pivot.
+type Aside = Int where -110 <= it <= 110
+
+test "a ray turns only on the glass's outline, and there by Snell's law" (
+  mount: Mount,
+  minute: Minute,
+  aside: Aside,
+) {
+  to_sun = Vector.leaning(sun.angle_at(F64(minute)))
+  origin = mount.pivot() + to_sun * 15.0 + to_sun.turned() * (F64(aside) / 10.0 + 0.013)
+  legs = Scene([mount]).trace(Ray { origin, heading: -to_sun, energy: 1000 }).legs
+  sides = polygon(mount)
+
+  // Each leg is all in the glass or all in the air, so no surface was skipped.
+  var momenta = List<Vector>()
+  for leg in legs {
+    heading = (leg.to - leg.from).unit()
+    step = heading * (min((leg.to - leg.from).length(), 30.0) / 10.0)
+    samples = List.filled_by(9, i => is_inside(sides, leg.from + step * F64(i + 1)))
+    expect samples.all(sample => sample == samples[0])
+    momenta.push(heading * (if samples[0] { mount.lens.index } else { 1.0 }))
+  }
+
+  // Snell's law says that the index times the heading is the same along the surface, on both sides.
+  for i in 1..legs.size {
+    side = sides.min_by(it => distance_to_side(it, legs[i].from)) else panic("no sides")
+    expect distance_to_side(side, legs[i].from) < 1e-4
+    expect (momenta[i] - momenta[i - 1]).dot((side.1 - side.0).unit()).abs() < 0.005
+  }
+}
