@@ -12,12 +12,12 @@ test "at noon, each building gets a full sun for each meter of its width" {
   expect shine_at(noon, []).energy == Building.all.map(building => building.width * 2000)
 }
 
-test "a lens warms one building with light that it takes from the neighbors" {
-  reading = shine_at(noon, [Mount { lens: :left_reader, place: 67, height: 30, curve: 50 }])
+test "a lens warms one building with light that it takes from its neighbor" {
+  reading = shine_at(noon, [Mount { lens: :left_reader, place: 77, height: 30, curve: 50 }])
 
-  // The lens shades a meter of each neighbor, and lets through about 92% of sixteen meters.
-  expect (reading.energy_of(:inn), reading.energy_of(:weaver)) == (8 * 2000, 6 * 2000)
-  expect 29_000 < reading.energy_of(:bakery) < 29_500
+  // The lens shades three meters of the inn, and lets through about 92% of twenty meters.
+  expect reading.energy_of(:inn) == 6 * 2000
+  expect 36_000 < reading.energy_of(:bakery) < 36_900
 }
 
 test "only a thatched roof heats up, and not its walls or a tiled roof" {

@@ -6,12 +6,12 @@ import ./vector { Vector }
 // `width` is in meters, and `index` is the glass's refractive index. `wedge` is how many meters
 // thicker the west edge is than the east, and `clarity` is what the tint of each face lets through.
 pub table Lens | label: Str       | width: Int | index: F64 | wedge: F64 | clarity: Share {
-  left_reader  | "Left reader"    | 16         | 1.5        | 0.0        | 1000
-  right_reader | "Right reader"   | 16         | 1.5        | 0.0        | 1000
-  monocle      | "Monocle"        | 20         | 1.7        | 0.0        | 1000
-  east_moon    | "East half-moon" | 14         | 1.7        | -6.0       | 1000
-  west_moon    | "West half-moon" | 14         | 1.7        | 6.0        | 1000
-  smoked       | "Smoked glass"   | 12         | 1.5        | 0.0        | 700
+  left_reader  | "Left reader"    | 20         | 1.5        | 0.0        | 1000
+  right_reader | "Right reader"   | 20         | 1.5        | 0.0        | 1000
+  monocle      | "Monocle"        | 24         | 1.7        | 0.0        | 1000
+  east_moon    | "East half-moon" | 16         | 1.7        | -7.0       | 1000
+  west_moon    | "West half-moon" | 16         | 1.7        | 7.0        | 1000
+  smoked       | "Smoked glass"   | 14         | 1.5        | 0.0        | 700
 }
 
 // However a lens is ground or tilted, its glass stays within this many meters of its pivot.
@@ -21,8 +21,8 @@ pub fn Lens.swing(self) -> Int {
 
 pub const first_place = 10
 pub const last_place = 110
-pub const lowest = 22
-pub const highest = 48
+pub const lowest = 23
+pub const highest = 46
 pub const steepest = 90
 pub const hollowest = -60
 pub const roundest = 100

@@ -11,14 +11,14 @@ fn thicknesses(glass: Glass) -> List<Text> {
 }
 
 test "a lens is thickest in the middle if it bulges, and at its rims if it's hollow" {
-  expect thicknesses(glass_of(:monocle, 100)) == ["0.50", "6.50", "0.50"]
+  expect thicknesses(glass_of(:monocle, 100)) == ["0.50", "7.70", "0.50"]
   expect thicknesses(glass_of(:monocle, 0)) == ["0.50", "0.50", "0.50"]
-  expect thicknesses(glass_of(:monocle, -50)) == ["3.50", "0.50", "3.50"]
+  expect thicknesses(glass_of(:monocle, -50)) == ["4.10", "0.50", "4.10"]
 }
 
 test "a half-moon is thick on the side that it's named for" {
-  expect thicknesses(glass_of(:east_moon, 0)) == ["6.50", "3.50", "0.50"]
-  expect thicknesses(glass_of(:west_moon, 0)) == ["0.50", "3.50", "6.50"]
+  expect thicknesses(glass_of(:east_moon, 0)) == ["7.50", "4.00", "0.50"]
+  expect thicknesses(glass_of(:west_moon, 0)) == ["0.50", "4.00", "7.50"]
 }
 
 test "every lens, at every curve, stays within its swing and keeps its faces apart" {

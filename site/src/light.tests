@@ -10,7 +10,7 @@ fn last_heading(path: Trace) -> Vector {
 }
 
 test "with no lenses, a ray lands whole on the first thing in its way" {
-  expect from_above([], 65.0).landing
+  expect from_above([], 75.0).landing
     is Landing { surface: :roof(:bakery), energy: 1000, lens: none, .. }
   expect from_above([], 85.0).landing.surface == :ground
 
@@ -35,16 +35,16 @@ test "each face takes 4%, and smoked glass takes 30% more" {
 }
 
 test "a lens has the focal length that the lensmaker's equation gives" {
-  // The radii are 27.27 m and -27.27 m, and the glass is 2.9 m and 0.5 m thick.
-  (curve, focal_length) = each((50, "27.76"), (-50, "-27.18"))
+  // The radii are 34.08 m and -34.08 m, and the glass is 3.5 m and 0.5 m thick.
+  (curve, focal_length) = each((50, "34.68"), (-50, "-34.00"))
   heading =
     last_heading(from_above([Mount { lens: :left_reader, place: 85, height: 40, curve }], 85.01))
   expect (0.01 * heading.y / heading.x).to_fixed(2) == focal_length
 }
 
 test "a flat half-moon is a prism, which turns light toward its thick side" {
-  // Its faces are 24.19 degrees apart.
-  (lens, degrees) = each((Lens.east_moon, "-17.9"), (Lens.west_moon, "17.9"))
+  // Its faces are 24.68 degrees apart.
+  (lens, degrees) = each((Lens.east_moon, "-18.3"), (Lens.west_moon, "18.3"))
   heading = last_heading(from_above([Mount { lens, place: 85, height: 40, curve: 0 }], 85.0))
   expect heading.x.asin().to_degrees().to_fixed(1) == degrees
 }
@@ -56,7 +56,7 @@ test "a lens that's edge on to the sun stops light with its rim" {
 
 test "a ray goes through one lens and then the next, whichever was mounted first" {
   upper = Mount { lens: :left_reader, place: 67, height: 45 }
-  lower = Mount { lens: :right_reader, place: 67, height: 25 }
+  lower = Mount { lens: :right_reader, place: 67, height: 23 }
   path = from_above(each([upper, lower], [lower, upper]), 67.0)
   expect path.legs.map(leg => leg.energy) == [1000, 960, 921, 884, 848]
   expect path.landing.lens == :right_reader

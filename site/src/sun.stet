@@ -22,7 +22,7 @@ pub const full_sun = sparks_per_warmth * tick
 
 // The rays cover this circle, which holds the town and every place where a lens can be.
 const sky_center = Vector(60.0, 24.0)
-const sky_radius = 68
+const sky_radius = 70
 
 pub data Ray { origin: Vector, heading: Vector, energy: Sparks }
 

@@ -12,11 +12,11 @@ pub table Building | label: Str  | east: Int | width: Int | eaves: F64 | ridge: 
   laundry          | "Laundry"   | 20        | 8          | 5.5        | 8.5        | :slate
   cobbler          | "Cobbler"   | 32        | 6          | 3.0        | 5.5        | :thatch
   dairy            | "Dairy"     | 41        | 7          | 3.8        | 6.3        | :slate
-  inn              | "Inn"       | 51        | 9          | 5.5        | 8.5        | :thatch
-  bakery           | "Bakery"    | 63        | 8          | 5.8        | 9.3        | :tile
-  weaver           | "Weaver"    | 74        | 7          | 3.0        | 5.5        | :thatch
-  bathhouse        | "Bathhouse" | 89        | 10         | 6.0        | 9.6        | :dome
-  beekeeper        | "Beekeeper" | 105       | 8          | 3.5        | 6.5        | :thatch
+  weaver           | "Weaver"    | 51        | 7          | 3.0        | 5.5        | :thatch
+  inn              | "Inn"       | 61        | 9          | 5.0        | 8.0        | :thatch
+  bakery           | "Bakery"    | 73        | 8          | 5.5        | 9.0        | :tile
+  bathhouse        | "Bathhouse" | 91        | 8          | 5.4        | 8.8        | :dome
+  beekeeper        | "Beekeeper" | 106       | 8          | 3.5        | 6.5        | :thatch
 }
 
 pub const building_count = Building.all.size
