@@ -1,0 +1,68 @@
+// The lenses that a player has put up for one day's puzzle.
+import ./lens { Lens, Mount, first_place, highest, last_place, lowest }
+import ./week { Weekday }
+
+pub type Rig { pub readonly weekday: Weekday, pub readonly mounts: List<Mount> }
+  // Every lens comes from that day's drawer.
+  claim every mount in @mounts { @weekday.drawer().has(mount.lens) }
+  // Each is mounted once at most, and has room to swing without touching another.
+  claim every i, one in @mounts {
+    every j, other in @mounts { i == j or (one.lens != other.lens and are_apart(one, other)) }
+  }
+
+fn are_apart(one: Mount, other: Mount) -> Bool {
+  (across, up) = (one.place - other.place, one.height - other.height)
+  room = one.lens.swing() + other.lens.swing()
+  across * across + up * up >= room * room
+}
+
+pub fn Rig.new(weekday: Weekday) -> Rig { Rig { weekday, mounts: [] } }
+
+pub fn Rig.mount_of(self, lens: Lens) -> Mount? { @mounts.first_where(mount => mount.lens == lens) }
+
+// A lens that's already up, and would be in the way of this one.
+pub fn Rig.obstacle(self, wanted: Mount) -> Lens? {
+  @mounts.first_where(other => other.lens != wanted.lens and not are_apart(wanted, other))?.lens
+}
+
+// Mounts a lens, or moves it if it's already up. Returns false if it can't go there.
+pub fn Rig.put(edit self, wanted: Mount) -> Bool {
+  spec has_room = every other in old @mounts {
+    other.lens == wanted.lens or are_apart(wanted, other)
+  }
+
+  claim result == (@weekday.drawer().has(wanted.lens) and has_room)
+  claim if result { @mounts.has(wanted) } else { identical(self, old self) }
+  claim every i, other in old @mounts { other.lens == wanted.lens or @mounts.get(i) == other }
+  claim @weekday == old @weekday
+
+  if not @weekday.drawer().has(wanted.lens) or @obstacle(wanted) is not none { return false }
+  if @mounts.find_where(mount => mount.lens == wanted.lens) is some(index) {
+    @mounts[index] = wanted
+  } else {
+    @mounts.push(wanted)
+  }
+
+  true
+}
+
+pub fn Rig.take_down(edit self, lens: Lens) {
+  claim every mount in @mounts { mount.lens != lens }
+
+  if @mounts.find_where(mount => mount.lens == lens) is some(index) { _ = @mounts.remove(index) }
+}
+
+// The same mount at the nearest spot that has room for it, if there's any.
+pub fn Rig.nearest_room(self, wanted: Mount) -> Mount? {
+  if @obstacle(wanted) is none { return wanted }
+
+  var free = List<Mount>()
+  for place in first_place..=last_place {
+    for height in lowest..=highest {
+      moved = Mount { ..wanted, place, height }
+      if @obstacle(moved) is none { free.push(moved) }
+    }
+  }
+
+  free.min_by(moved => (moved.pivot() - wanted.pivot()).length())
+}
