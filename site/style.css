@@ -1,5 +1,40 @@
 @import "stet/look";
 
-/* The build works out the page's colors from this one. `stet doc PAGE-PARTS.look` has the other settings, and the classes. */
-@palette { color: #2a5bd7 }
+@palette { color: #f2b544; gray: warm }
+
+:root {
+  --font-heading: "Iowan Old Style", "Palatino Linotype", Palatino, Georgia, serif;
+  --radius: 10px;
+  --gutter: 0.75rem;
+  --sun: #ffc95e;
+  --panel: #252030;
+}
+
+body { background: #17141f; }
+h1, h2, h3, p { margin: 0; }
 canvas { display: block; width: 100%; }
+input[type="range"] { accent-color: var(--sun); }
+
+/* Each customer has one color, on the sundial, on its order and in the report. */
+:root { --building: #cfa14e; }
+.for-bathhouse { --building: #5fd0b8; }
+.for-bakery { --building: #ff9466; }
+.for-dairy { --building: #d5b8ff; }
+.for-laundry { --building: #86bcff; }
+
+/* The page is no wider than lets the picture and the bench fit in the window's height. */
+.game { max-width: max(64rem, 190dvh - 14.5rem); margin-inline: auto; padding: 0 1rem var(--gutter); }
+
+.masthead { display: flex; flex-wrap: wrap; align-items: center; gap: 0.4rem 1rem; padding-block: 0.6rem; }
+.masthead h1 { display: flex; flex: 1; align-items: center; gap: 0.6rem; font-size: 1.35rem; white-space: nowrap; }
+.masthead h1 svg { width: 1.8rem; height: 1.8rem; color: var(--sun); }
+
+.table { display: grid; grid-template-columns: minmax(0, 1fr) 20rem; gap: var(--gutter); }
+.table > * { grid-column: 1; }
+.panel { border-radius: var(--radius); background: var(--panel); }
+.scene { overflow: hidden; }
+
+@media (width < 60rem) {
+  .game { padding-inline: 0.5rem; }
+  .table { grid-template-columns: minmax(0, 1fr); }
+}

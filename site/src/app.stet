@@ -1,23 +1,18 @@
-import ./paint/picture { Picture, Shot }
-import ./sun { Minute, sunrise, sunset, tick }
-
-var minute: Minute = 7 * 60
+import icons { Icon }
+import widgets/toasts
+import ./views/bench { Bench }
+import ./views/stage { Stage }
+import ./views/sundial { Sundial }
 
 view Page() {
-  <main>
-    <h1>"The Giant's Spare Spectacles"</h1>
-    <Picture
-      shot={Shot { minute: @minute }}
-      role="img"
-      aria-label="The town at {sun.clock(@minute)}"
-    />
-    <input
-      type="range"
-      aria-label="Time of day"
-      min={sunrise}
-      max={sunset}
-      step={tick}
-      value={edit @minute}
-    />
-  </main>
+  <div class="game dark">
+    <header class="masthead">
+      <h1><Icon name={icons.glasses}/>"The Giant's Spare Spectacles"</h1>
+    </header>
+    <main class="table">
+      <div class="panel scene"><Stage/><Sundial/></div>
+      <Bench/>
+    </main>
+    <toasts.ToastList/>
+  </div>
 }

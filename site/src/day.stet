@@ -3,7 +3,7 @@ import ./heat { Reading, one_sun_of_heat }
 import ./lens { Lens }
 import ./light { Scene }
 import ./rig { Rig }
-import ./sun { Minute, Ray, sunrise, sunset, tick }
+import ./sun { Minute, sunrise, sunset, tick }
 import ./town { Building }
 
 pub const ticks_in_day = (sunset - sunrise) / tick
@@ -19,9 +19,6 @@ pub fn Day.new(take rig: Rig) -> Day { Day { rig, readings: [] } }
 pub fn Day.minute(self) -> Minute { sunrise + @readings.size * tick }
 pub fn Day.is_over(self) -> Bool { @readings.size == ticks_in_day }
 
-// The sun is taken to stand where it is in the middle of the tick.
-fn rays_in_tick(minute: Int) -> List<Ray> { sun.rays_at(F64(minute) + F64(tick) / 2.0) }
-
 // Lets one tick pass, unless the sun has set.
 pub fn Day.advance(edit self) {
   // Nothing moves, and what has happened stays as it was.
@@ -31,12 +28,12 @@ pub fn Day.advance(edit self) {
 
   // Wherever the lenses are, the town gets no more than the sun sent.
   claim if @readings.get(old @readings.size) is some(added) {
-    added.energy.sum() <= rays_in_tick(added.minute).sum(ray => ray.energy)
+    added.energy.sum() <= sun.rays_in_tick(added.minute).sum(ray => ray.energy)
   }
 
   if @is_over() { return }
   before = @readings.last() else Reading { minute: sunrise - tick }
-  @readings.push(heat.shine(Scene(@rig.mounts), rays_in_tick(@minute()), @minute(), before))
+  @readings.push(heat.shine(Scene(@rig.mounts), sun.rays_in_tick(@minute()), @minute(), before))
 }
 
 pub fn Day.run_until(edit self, minute: Minute) {
@@ -84,7 +81,7 @@ pub fn Day.smokes(self) -> List<Smoke> {
 // The lens that was sending the most light to the spot when it began to smoke.
 pub fn Day.culprit(self, smoke: Smoke) -> Lens? {
   scene = Scene(@rig.mounts)
-  landings = rays_in_tick(smoke.minute)
+  landings = sun.rays_in_tick(smoke.minute)
     .map(ray => scene.trace(ray).landing)
     .filter(landing => heat.thatch_under(landing) == smoke.meter)
   @rig.mounts

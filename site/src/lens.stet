@@ -38,7 +38,7 @@ pub type Tilt = Int where -steepest <= it <= steepest
 pub type Curve = Int where hollowest <= it <= roundest
 
 // One lens on its pole.
-pub data Mount { key lens: Lens, place: Place, height: Height, tilt: Tilt = 0, curve: Curve = 40 }
+pub data Mount { key lens: Lens, place: Place, height: Height, tilt: Tilt = 0, curve: Curve = 30 }
 
 const thinnest_glass = 0.5
 

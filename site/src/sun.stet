@@ -50,4 +50,9 @@ pub fn rays_at(minute: F64) -> List<Ray> {
   rays
 }
 
+// For the tick that begins at this minute, the sun is taken to stand where it is halfway through.
+pub fn rays_in_tick(minute: Int) -> List<Ray> {
+  if minute >= sunset { [] } else { rays_at(F64(minute) + F64(tick) / 2.0) }
+}
+
 pub fn clock(minute: Int) -> Text { "{(minute / 60).zero_pad(2)}:{(minute % 60).zero_pad(2)}" }

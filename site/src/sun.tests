@@ -22,3 +22,4 @@ test "the sunlight reaches a lens in the furthest corner of the sky" {
 }
 
 expect clock(365) == "06:05"
+expect rays_in_tick(718) == rays_at(719.0) and rays_in_tick(sunset).is_empty()

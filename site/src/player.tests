@@ -1,0 +1,28 @@
+// What a player does and sees, for the page tests to share. Positions are in the town's meters.
+import test_tabs { BrowserTab, TestColor, css }
+import ./lens { Mount }
+
+pub fn on_canvas(tab: BrowserTab, x: F64, y: F64) -> (F64, F64) {
+  scale = tab.bounding_box(css("#town")).width / 126.0
+  ((x + 3.0) * scale, (60.0 - y) * scale)
+}
+
+pub fn color_at(tab: BrowserTab, x: F64, y: F64) -> TestColor {
+  (across, down) = on_canvas(tab, x, y)
+  tab.color_at(css("#town"), across, down)
+}
+
+pub fn set_up(tab: BrowserTab, mounts: [Mount]) {
+  for mount in mounts {
+    tab.click(mount.lens.label)
+    tab.type("Pole", "{mount.place}")
+    tab.type("Height", "{mount.height}")
+    tab.type("Tilt", "{mount.tilt}")
+    tab.type("Curve", "{mount.curve}")
+  }
+}
+
+// The selected lens's pole, height, tilt and curve.
+pub fn sliders(tab: BrowserTab) -> Text {
+  ["Pole", "Height", "Tilt", "Curve"].map(label => tab.value(label)).join(" ")
+}

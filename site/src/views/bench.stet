@@ -1,0 +1,117 @@
+// The drawer of lenses, and the controls for the one that's selected.
+import icons { Icon }
+import widgets/toasts
+import ../lens {
+  Lens, Mount, first_place, highest, hollowest, last_place, lowest, roundest, steepest,
+}
+import ../sun
+import ../workshop
+
+pub view Bench() {
+  <fieldset class="bench" aria-label="Workbench">
+    <div class="drawer" role="group" aria-label="The giant's drawer">
+      for lens in workshop.rig.weekday.drawer() { <DrawerLens lens={lens}/> }
+    </div>
+    <div class="panel controls" tabindex="-1">
+      if workshop.selected_mount is some(mount) {
+        <Controls key={mount.lens} mount={mount}/>
+      } else {
+        <p class="muted">"Pick a lens from the drawer to mount it, or to adjust it."</p>
+      }
+    </div>
+  </fieldset>
+}
+
+view DrawerLens(lens: Lens) {
+  live is_mounted = workshop.rig.mount_of(lens) is not none
+  live outline = Mount { lens, place: 20, height: 30, curve: 60 }.glass().outline()
+
+  <button
+    class="plain"
+    class.mounted={@is_mounted}
+    aria-label={lens.label}
+    aria-pressed={@is_mounted and workshop.selected == lens}
+    on.click={
+      if not workshop.pick(lens) {
+        toasts.show("There's no room for it. Move the other lenses aside.")
+      }
+    }
+  >
+    <svg viewBox="7 23 26 14" aria-hidden="true">
+      <polygon
+        class.smoked={lens == :smoked}
+        points={@outline.map(point => "{point.x},{point.y}").join(" ")}
+      />
+    </svg>
+    <span>{lens.label}</span>
+    <small>
+      if @is_mounted { "on its pole" } else { "in the drawer" }
+    </small>
+  </button>
+}
+
+view Controls(mount: Mount) {
+  <header>
+    <h3>{mount.lens.label}</h3>
+    <small class="muted">"{mount.lens.width} m wide, refractive index {mount.lens.index}"</small>
+    <button class="ghost small" on.click={workshop.put_away(mount.lens)}>
+      <Icon name={icons.archive}/>"Put away"
+    </button>
+  </header>
+  <Slider
+    label="Curve"
+    low={hollowest}
+    high={roundest}
+    setting={mount.curve}
+    reading={describe_curve(mount.curve)}
+    on.slide={workshop.adjust(Mount { ..mount, curve: value })}
+  />
+  <Slider
+    label="Tilt"
+    low={-steepest}
+    high={steepest}
+    setting={mount.tilt}
+    reading={describe_tilt(mount.tilt)}
+    on.slide={workshop.adjust(Mount { ..mount, tilt: value })}
+  />
+  <Slider
+    label="Height"
+    low={lowest}
+    high={highest}
+    setting={mount.height}
+    reading="{mount.height} m"
+    on.slide={workshop.adjust(Mount { ..mount, height: value })}
+  />
+  <Slider
+    label="Pole"
+    low={first_place}
+    high={last_place}
+    setting={mount.place}
+    reading="{mount.place} m from the east"
+    on.slide={workshop.adjust(Mount { ..mount, place: value })}
+  />
+}
+
+view Slider(label: Str, low: Int, high: Int, setting: Int, reading: Str, on.slide: Int) {
+  <div class="slider">
+    <span>{label}</span>
+    <span class="muted reading">{reading}</span>
+    <input
+      type="range"
+      aria-label={label}
+      aria-valuetext={reading}
+      min={low}
+      max={high}
+      value={setting}
+      on.input={on.slide(value)}
+    />
+  </div>
+}
+
+fn describe_curve(curve: Int) -> Text {
+  if curve > 0 { "convex {curve}" } else if curve < 0 { "concave {-curve}" } else { "flat" }
+}
+
+fn describe_tilt(tilt: Int) -> Text {
+  "{tilt.abs()}°, facing the {sun.clock(sun.minute_at(F64(tilt)))} sun"
+}

@@ -1,0 +1,22 @@
+.stage { position: relative; container-type: inline-size; user-select: none; }
+
+.signs { margin: 0; padding: 0; list-style: none; pointer-events: none; }
+
+.signs li {
+  position: absolute;
+  top: 92.7%;
+  display: grid;
+  translate: -50%;
+  color: #bfae98;
+  font-size: 1.35cqw;
+  line-height: 1.25;
+  text-align: center;
+  white-space: nowrap;
+}
+
+.signs .customer { color: var(--sun); font-weight: 700; }
+
+@container (width < 36rem) {
+  .signs li { font-size: 0.6rem; }
+  .signs li:not(.customer) { display: none; }
+}

@@ -1,0 +1,33 @@
+// The slider that moves the sun, with each order's hours marked along it.
+import ../sun { sunrise, sunset, tick }
+import ../workshop
+
+pub view Sundial() {
+  <div class="sundial">
+    <time>{sun.clock(workshop.minute)}</time>
+    <div class="track">
+      <input
+        type="range"
+        aria-label="Time of day"
+        aria-valuetext={sun.clock(workshop.minute)}
+        min={sunrise}
+        max={sunset}
+        step={tick}
+        value={workshop.minute}
+        on.input={workshop.hold_sun(value)}
+      />
+      <div class="hours" aria-hidden="true">
+        for order in workshop.rig.weekday.orders() {
+          <span
+            class="for-{order.building.name}"
+            style.left="{percent_of_day(order.from - sunrise)}%"
+            style.width="{percent_of_day(order.until - order.from)}%"
+          ></span>
+        }
+      </div>
+    </div>
+    <small class="muted wide-only">"Move the sun to aim"</small>
+  </div>
+}
+
+fn percent_of_day(minutes: Int) -> F64 { 100.0 * F64(minutes) / F64(sunset - sunrise) }
