@@ -2,15 +2,15 @@
 import browser
 import math { tau }
 import ../vector { Vector }
-import ./camera { Camera, canvas_height, canvas_width }
+import ./camera { Camera }
 import ./palette { Color }
 
 pub data Brush { pen: CanvasRenderingContext2D }
 
 pub fn Brush.new(pen: CanvasRenderingContext2D, camera: Camera) -> Brush {
-  scale = F64(canvas_width) / camera.width
+  scale = F64(pen.canvas.width) / camera.width
   origin = camera.corner * scale
-  pen.set_transform(scale, 0.0, 0.0, -scale, -origin.x, F64(canvas_height) + origin.y)
+  pen.set_transform(scale, 0.0, 0.0, -scale, -origin.x, F64(pen.canvas.height) + origin.y)
   pen.line_cap = :round
   pen.line_join = :round
   Brush { pen }

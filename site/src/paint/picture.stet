@@ -6,11 +6,13 @@ import ../sun { Minute }
 import ../town { Building }
 import ./beams
 import ./brush { Brush }
-import ./camera { Camera, canvas_height, canvas_width, whole_town }
+import ./camera { Camera, aspect, whole_town }
 import ./houses
 import ./landscape
 import ./lenses
 import ./palette { Palette }
+
+const widest_canvas = 2400
 
 // All that a picture depends on.
 pub data Shot {
@@ -35,20 +37,32 @@ fn paint(pen: CanvasRenderingContext2D, shot: Shot) {
   for mount in shot.mounts { lenses.paint_lens(brush, mount, mount.lens == shot.selected) }
 }
 
-// A canvas that's painted again whenever its shot changes.
+// A canvas that's painted again whenever its shot or its size changes.
 pub view Picture(shot: Shot, ...canvas) {
   var pen: CanvasRenderingContext2D? = none
+  var width = 0
+
+  fn fit(canvas: HTMLCanvasElement) {
+    pixels = (F64(canvas.client_width) * window.device_pixel_ratio).to_int_clamped(0, widest_canvas)
+    if pixels == @width { return }
+    canvas.width = pixels
+    canvas.height = (F64(pixels) / aspect).to_int_clamped(0, widest_canvas)
+    @pen = canvas.get_context("2d")
+    @width = pixels
+  }
 
   task repaint {
-    restart on shot, @pen is none
+    restart on shot, @width
 
     if @pen is some(pen) { paint(pen, shot) }
   }
 
   <canvas
-    width={canvas_width}
-    height={canvas_height}
-    on.mount={@pen = element.get_context("2d")}
+    style.aspect-ratio="{aspect}"
+    on.mount={
+      fit(element)
+      ResizeObserver(_ => fit(element)).observe(element)
+    }
     ...
   ></canvas>
 }
