@@ -1,15 +1,35 @@
 // The state of the rig that's being built.
+import ./grip { Grip }
 import ./lens { Lens, Mount }
 import ./rig { Rig }
 import ./sun { Minute }
+import ./vector { Vector }
 
-pub var rig = Rig(:monday)
+// A lens in hand, and where it would be if it were let go now.
+data Drag { pointer: Int, grip: Grip, mount: Mount }
+
+var built = Rig(:monday)
+var drag: Drag? = none
 pub var selected: Lens? = none
 
 // Where the sun is held while the player aims.
 pub var minute: Minute = 7 * 60
 
+// A drag shows at once, but changes what's built only when it ends.
+pub live rig = with_drag(@built, @drag)
+pub live is_dragging = @drag is not none
 pub live selected_mount = @rig.mounts.first_where(mount => mount.lens == @selected)
+
+fn with_drag(take rig: Rig, drag: Drag?) -> Rig {
+  if drag is some(held) { _ = rig.put(held.mount) }
+  rig
+}
+
+// Every change to what's built comes through here.
+fn build(change: fn(edit Rig)) {
+  @drag = none
+  change(edit @built)
+}
 
 pub fn hold_sun(minute: Minute) { @minute = minute }
 
@@ -27,6 +47,38 @@ pub fn pick(lens: Lens) -> Bool {
 }
 
 // A lens that would touch another stays where it is.
-pub fn adjust(mount: Mount) { _ = @rig.put(mount) }
+pub fn adjust(mount: Mount) { build(rig => _ = rig.put(mount)) }
 
-pub fn put_away(lens: Lens) { @rig.take_down(lens) }
+pub fn put_away(lens: Lens) { build(rig => rig.take_down(lens)) }
+
+// What a press at this point would take hold of.
+pub fn within_reach(point: Vector, reach: F64) -> (Mount, Grip)? {
+  if @selected_mount is some(mount) and grip.on_handles(mount, point, reach) is some(handle) {
+    return (mount, handle)
+  }
+
+  @rig.mounts
+    .filter_map(mount => grip.on_glass(mount, point, reach).map(held => (mount, held)))
+    .min_by(((mount, _)) => (mount.pivot() - point).length())
+}
+
+pub fn grab(pointer: Int, point: Vector, reach: F64) {
+  if @drag is some(held) and held.pointer != pointer { return }
+  (mount, part) = within_reach(point, reach) else return
+  @selected = mount.lens
+  @drag = Drag { pointer, grip: part, mount }
+}
+
+// A lens that's dragged into another slides round it.
+pub fn drag_to(pointer: Int, point: Vector) {
+  held = @drag else return
+  if held.pointer != pointer { return }
+  mount = @built.nearest_room(held.grip.dragged(held.mount, point)) else return
+  @drag = Drag { ..held, mount }
+}
+
+pub fn let_go(pointer: Int) {
+  if @drag is some(held) and held.pointer == pointer { adjust(held.mount) }
+}
+
+pub fn cancel_drag() { @drag = none }

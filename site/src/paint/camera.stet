@@ -13,3 +13,8 @@ pub fn Camera.height(self) -> F64 { @width / aspect }
 
 // How far across the picture something is, as a percentage.
 pub fn Camera.percent_across(self, x: F64) -> F64 { 100.0 * (x - @corner.x) / @width }
+
+// The point that's shown at these parts of the picture's width and height, from its top left.
+pub fn Camera.point_at(self, across: F64, down: F64) -> Vector {
+  @corner + Vector(across * @width, (1.0 - down) * @height())
+}

@@ -19,6 +19,7 @@ pub data Shot {
   mounts: List<Mount>,
   minute: Minute,
   selected: Lens? = none,
+  shows_swings: Bool = false,
   camera: Camera = whole_town,
 }
 
@@ -35,6 +36,10 @@ fn paint(pen: CanvasRenderingContext2D, shot: Shot) {
   landscape.paint_ground(brush, palette)
   beams.paint_landings(brush, traces)
   for mount in shot.mounts { lenses.paint_lens(brush, mount, mount.lens == shot.selected) }
+  for mount in shot.mounts {
+    if shot.shows_swings { lenses.paint_swing(brush, mount) }
+    if mount.lens == shot.selected { lenses.paint_handles(brush, mount) }
+  }
 }
 
 // A canvas that's painted again whenever its shot or its size changes.

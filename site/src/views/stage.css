@@ -1,4 +1,6 @@
-.stage { position: relative; container-type: inline-size; user-select: none; }
+.stage { position: relative; container-type: inline-size; user-select: none; touch-action: none; }
+.can-grab { cursor: grab; }
+.grabbing { cursor: grabbing; }
 
 .signs { margin: 0; padding: 0; list-style: none; pointer-events: none; }
 

@@ -3,21 +3,42 @@ import ../paint/camera { whole_town }
 import ../paint/picture { Picture, Shot }
 import ../sun
 import ../town { Building }
+import ../vector { Vector }
 import ../workshop
 
+fn point_of(event: PointerEvent) -> Vector {
+  whole_town.point_at(event.x / event.width, event.y / event.height)
+}
+
+// How many meters off a press may be. A finger needs more room than a mouse.
+fn reach_of(event: PointerEvent) -> F64 {
+  (if event.touch { 16.0 } else { 12.0 }) * whole_town.width / event.width
+}
+
 pub view Stage() {
+  var is_over_lens = false
   live shot = Shot {
     mounts: workshop.rig.mounts,
     minute: workshop.minute,
     selected: workshop.selected,
+    shows_swings: workshop.is_dragging,
   }
 
-  <div class="stage">
+  <div class="stage" class.can-grab={@is_over_lens} class.grabbing={workshop.is_dragging}>
     <Picture
       shot={@shot}
       id="town"
       role="img"
       aria-label="The town at {sun.clock(@shot.minute)}, under {@shot.mounts.size.with_noun("lens", "lenses")}"
+      on.pointerdown={
+        if event.button == 0 { workshop.grab(event.id, point_of(event), reach_of(event)) }
+      }
+      on.pointermove={
+        workshop.drag_to(event.id, point_of(event))
+        @is_over_lens = workshop.within_reach(point_of(event), reach_of(event)) is not none
+      }
+      on.pointerup={workshop.let_go(event.id)}
+      on.pointercancel={workshop.cancel_drag()}
     />
     <ul class="signs">
       for building in Building.all {

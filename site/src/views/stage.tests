@@ -1,5 +1,5 @@
-import test_tabs { open_tab }
-import ../player { color_at, set_up }
+import test_tabs { BrowserTab, css, open_tab }
+import ../player { color_at, drag, on_canvas, point_at, set_up, sliders }
 import ../rigs { mount }
 
 with test_tabs
@@ -21,4 +21,46 @@ test "a lens paints a bright cone with shadow beside it, which swings away from 
 
   tab.type("Time of day", "600")
   expect color_at(tab, 93.5, 28.0).r > color_at(tab, 84.0, 28.0).r + 50
+}
+
+fn with_two_readers() -> BrowserTab {
+  tab = open_tab("/")
+  set_up(tab, [mount(:left_reader, 20, 30, 0, 30), mount(:right_reader, 90, 30, 0, 30)])
+  tab
+}
+
+test "dragging a lens selects it and moves it, until it's let go" {
+  tab = with_two_readers()
+  drag(tab, (24.0, 30.0), (44.0, 40.0))
+  point_at(tab, 60.0, 25.0)
+  expect sliders(tab) == "40 40 0 30"
+}
+
+test "the handles tilt a lens, and the knob curves it" {
+  tab = with_two_readers()
+  drag(tab, (90.0, 37.5), (90.0, 55.0))
+  drag(tab, (101.6, 30.0), (110.0, 10.0))
+  expect sliders(tab) == "90 30 45 100"
+}
+
+test "a lens can't be dragged into the roofs, or into another lens" {
+  tab = with_two_readers()
+  drag(tab, (90.0, 30.0), (122.0, 2.0))
+  expect sliders(tab) == "110 23 0 30"
+  drag(tab, (110.0, 23.0), (35.0, 30.0))
+  expect sliders(tab) == "42 30 0 30"
+}
+
+test "a second finger is ignored, and an interrupted touch puts the lens back" {
+  tab = with_two_readers()
+  (first, second, target) =
+    (on_canvas(tab, 90.0, 30.0), on_canvas(tab, 20.0, 30.0), on_canvas(tab, 70.0, 40.0))
+  tab.finger_down(css("#town"), first.0, first.1)
+  tab.finger_move(css("#town"), target.0, target.1)
+  tab.finger_down(css("#town"), second.0, second.1, finger: 2)
+  tab.finger_move(css("#town"), second.0 + 50.0, second.1, finger: 2)
+  tab.finger_up(finger: 2)
+  expect sliders(tab) == "70 40 0 30"
+  tab.cancel_touch()
+  expect sliders(tab) == "90 30 0 30"
 }

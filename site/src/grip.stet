@@ -1,0 +1,64 @@
+// What the pointer has hold of, and what dragging that does to a lens.
+import ./lens {
+  Curve, Mount, Tilt, first_place, highest, hollowest, last_place, lowest, roundest, steepest,
+}
+import ./vector { Vector }
+
+// The glass is held at `offset` from its pivot, so that it doesn't jump when it's picked up.
+pub type Grip = glass(offset: Vector) | east_handle | west_handle | curve_knob
+
+// The knob slides along the lens's axis. This is where it is for a flat lens, in meters.
+const flat_knob = 6.0
+const meters_per_curve = 0.05
+
+pub fn knob_at(mount: Mount, curve: Curve) -> Vector {
+  mount.pivot() + mount.axis() * (flat_knob + meters_per_curve * F64(curve))
+}
+
+// The two handles that tilt a lens, the east one first.
+pub fn handles(mount: Mount) -> (Vector, Vector) {
+  to_east = mount.axis().turned() * (F64(mount.lens.width) / 2.0 + 1.6)
+  (mount.pivot() + to_east, mount.pivot() - to_east)
+}
+
+// The handle or knob that's within `reach` meters of a point. Only a selected lens has those.
+pub fn on_handles(mount: Mount, point: Vector, reach: F64) -> Grip? {
+  (east, west) = handles(mount)
+  to_knob = (point - knob_at(mount, mount.curve)).length()
+  if (point - east).length() <= reach { return :east_handle }
+  if (point - west).length() <= reach { return :west_handle }
+  if to_knob <= min(reach, (point - mount.pivot()).length()) { :curve_knob } else { none }
+}
+
+pub fn on_glass(mount: Mount, point: Vector, reach: F64) -> Grip? {
+  offset = point - mount.pivot()
+  is_within_rims = mount.axis().cross(offset).abs() <= F64(mount.lens.width) / 2.0
+  if is_within_rims and mount.axis().dot(offset).abs() <= 2.0 + reach {
+    :glass(offset)
+  } else {
+    none
+  }
+}
+
+pub fn Grip.dragged(self, mount: Mount, point: Vector) -> Mount {
+  arm = point - mount.pivot()
+  match self {
+    :glass(offset) => Mount {
+      ..mount,
+      place: (point.x - offset.x).round().to_int_clamped(first_place, last_place),
+      height: (point.y - offset.y).round().to_int_clamped(lowest, highest),
+    }
+    :east_handle => Mount { ..mount, tilt: tilt_toward(mount, -arm.turned()) }
+    :west_handle => Mount { ..mount, tilt: tilt_toward(mount, arm.turned()) }
+    :curve_knob => {
+      curve = (arm.dot(mount.axis()) - flat_knob) / meters_per_curve
+      Mount { ..mount, curve: curve.round().to_int_clamped(hollowest, roundest) }
+    }
+  }
+}
+
+// A lens with no wedge is the same either way up, so it can be spun right round.
+fn tilt_toward(mount: Mount, axis: Vector) -> Tilt {
+  upward = if axis.y < 0.0 and mount.lens.wedge == 0.0 { -axis } else { axis }
+  upward.lean().round().to_int_clamped(-steepest, steepest)
+}

@@ -1,0 +1,20 @@
+const reader = Mount { lens: :left_reader, place: 50, height: 30 }
+
+test "taking hold of any part of a lens doesn't move it" (mount: Mount) {
+  (east, west) = handles(mount)
+  for point in [east, west, knob_at(mount, mount.curve), mount.pivot() + Vector(0.7, 0.7)] {
+    grip = on_handles(mount, point, 1.0) else on_glass(mount, point, 1.0) else panic("missed")
+    expect grip.dragged(mount, point) == mount
+  }
+}
+
+test "the open sky holds nothing" {
+  expect on_handles(reader, Vector(55.0, 36.0), 2.0) is none
+  expect on_glass(reader, Vector(55.0, 36.0), 2.0) is none
+}
+
+test "past upright, a reader spins on and a half-moon stops" {
+  beyond = Vector(45.0, 20.0)
+  expect Grip.west_handle.dragged(reader, beyond).tilt == -63
+  expect Grip.west_handle.dragged(Mount { ..reader, lens: :east_moon }, beyond).tilt == 90
+}
