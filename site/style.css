@@ -10,7 +10,7 @@
   --panel: #252030;
 }
 
-body { background: #17141f; }
+body, .game { background: #17141f; }
 h1, h2, h3, p { margin: 0; }
 canvas { display: block; width: 100%; }
 input[type="range"] { accent-color: var(--sun); }
@@ -29,12 +29,13 @@ input[type="range"] { accent-color: var(--sun); }
 .masthead h1 { display: flex; flex: 1; align-items: center; gap: 0.6rem; font-size: 1.35rem; white-space: nowrap; }
 .masthead h1 svg { width: 1.8rem; height: 1.8rem; color: var(--sun); }
 
-.table { display: grid; grid-template-columns: minmax(0, 1fr) 20rem; gap: var(--gutter); }
-.table > * { grid-column: 1; }
+.table { display: grid; grid-template: auto 1fr / minmax(0, 1fr) 20rem; gap: var(--gutter); }
+.table > aside { grid-area: 1 / 2 / span 2; }
 .panel { border-radius: var(--radius); background: var(--panel); }
 .scene { overflow: hidden; }
 
 @media (width < 60rem) {
   .game { padding-inline: 0.5rem; }
   .table { grid-template-columns: minmax(0, 1fr); }
+  .table > aside { grid-area: auto; }
 }

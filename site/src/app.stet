@@ -1,6 +1,7 @@
 import icons { Icon }
 import widgets/toasts
 import ./views/bench { Bench }
+import ./views/orders { Orders }
 import ./views/stage { Stage }
 import ./views/sundial { Sundial }
 
@@ -12,6 +13,7 @@ view Page() {
     <main class="table">
       <div class="panel scene"><Stage/><Sundial/></div>
       <Bench/>
+      <Orders/>
     </main>
     <toasts.ToastList/>
   </div>

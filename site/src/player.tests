@@ -34,6 +34,11 @@ pub fn set_up(tab: BrowserTab, mounts: [Mount]) {
   }
 }
 
+pub fn run_to_evening(tab: BrowserTab) {
+  tab.click("Run the day")
+  tab.click("Skip to evening")
+}
+
 // The selected lens's pole, height, tilt and curve.
 pub fn sliders(tab: BrowserTab) -> Text {
   ["Pole", "Height", "Tilt", "Curve"].map(label => tab.value(label)).join(" ")

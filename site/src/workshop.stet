@@ -1,4 +1,5 @@
 // The state of the rig that's being built.
+import ./daytime
 import ./grip { Grip }
 import ./lens { Lens, Mount }
 import ./rig { Rig }
@@ -25,10 +26,15 @@ fn with_drag(take rig: Rig, drag: Drag?) -> Rig {
   rig
 }
 
-// Every change to what's built comes through here.
+// Every change to what's built comes through here, and none is made while a day is running.
 fn build(change: fn(edit Rig)) {
   @drag = none
-  change(edit @built)
+  if not daytime.is_running { change(edit @built) }
+}
+
+pub fn run_day() {
+  @drag = none
+  daytime.start(@built)
 }
 
 pub fn hold_sun(minute: Minute) { @minute = minute }
@@ -53,6 +59,7 @@ pub fn put_away(lens: Lens) { build(rig => rig.take_down(lens)) }
 
 // What a press at this point would take hold of.
 pub fn within_reach(point: Vector, reach: F64) -> (Mount, Grip)? {
+  if daytime.is_running { return none }
   if @selected_mount is some(mount) and grip.on_handles(mount, point, reach) is some(handle) {
     return (mount, handle)
   }

@@ -1,5 +1,6 @@
 // Paints one moment of the town, from back to front.
 import browser
+import ../day { Day }
 import ../lens { Lens, Mount }
 import ../light { Scene }
 import ../sun { Minute }
@@ -7,6 +8,7 @@ import ../town { Building }
 import ./beams
 import ./brush { Brush }
 import ./camera { Camera, aspect, whole_town }
+import ./fumes { Fumes, no_fumes }
 import ./houses
 import ./landscape
 import ./lenses
@@ -18,9 +20,14 @@ const widest_canvas = 2400
 pub data Shot {
   mounts: List<Mount>,
   minute: Minute,
+  fumes: Fumes = no_fumes,
   selected: Lens? = none,
   shows_swings: Bool = false,
   camera: Camera = whole_town,
+}
+
+pub fn Shot.of_day(day: Day, minute: Minute) -> Shot {
+  Shot { mounts: day.rig.mounts, minute, fumes: Fumes.at(day, minute) }
 }
 
 fn paint(pen: CanvasRenderingContext2D, shot: Shot) {
@@ -35,6 +42,7 @@ fn paint(pen: CanvasRenderingContext2D, shot: Shot) {
   for building in Building.all { houses.paint_building(brush, palette, building) }
   landscape.paint_ground(brush, palette)
   beams.paint_landings(brush, traces)
+  shot.fumes.paint(brush, shot.minute)
   for mount in shot.mounts { lenses.paint_lens(brush, mount, mount.lens == shot.selected) }
   for mount in shot.mounts {
     if shot.shows_swings { lenses.paint_swing(brush, mount) }

@@ -1,6 +1,7 @@
 // The drawer of lenses, and the controls for the one that's selected.
 import icons { Icon }
 import widgets/toasts
+import ../daytime
 import ../lens {
   Lens, Mount, first_place, highest, hollowest, last_place, lowest, roundest, steepest,
 }
@@ -8,7 +9,7 @@ import ../sun
 import ../workshop
 
 pub view Bench() {
-  <fieldset class="bench" aria-label="Workbench">
+  <fieldset class="bench" aria-label="Workbench" disabled={daytime.is_running}>
     <div class="drawer" role="group" aria-label="The giant's drawer">
       for lens in workshop.rig.weekday.drawer() { <DrawerLens lens={lens}/> }
     </div>

@@ -16,7 +16,7 @@
   white-space: nowrap;
 }
 
-.signs .customer { color: var(--sun); font-weight: 700; }
+.signs .customer { color: var(--building); font-weight: 700; }
 
 @container (width < 36rem) {
   .signs li { font-size: 0.6rem; }

@@ -1,10 +1,22 @@
 // The picture of the town, with the buildings' names under it.
+import ../daytime
 import ../paint/camera { whole_town }
 import ../paint/picture { Picture, Shot }
 import ../sun
 import ../town { Building }
 import ../vector { Vector }
 import ../workshop
+
+pub live shot = if daytime.is_running and daytime.day is some(day) {
+  Shot.of_day(day, day.minute())
+} else {
+  Shot {
+    mounts: workshop.rig.mounts,
+    minute: workshop.minute,
+    selected: workshop.selected,
+    shows_swings: workshop.is_dragging,
+  }
+}
 
 fn point_of(event: PointerEvent) -> Vector {
   whole_town.point_at(event.x / event.width, event.y / event.height)
@@ -17,12 +29,6 @@ fn reach_of(event: PointerEvent) -> F64 {
 
 pub view Stage() {
   var is_over_lens = false
-  live shot = Shot {
-    mounts: workshop.rig.mounts,
-    minute: workshop.minute,
-    selected: workshop.selected,
-    shows_swings: workshop.is_dragging,
-  }
 
   <div class="stage" class.can-grab={@is_over_lens} class.grabbing={workshop.is_dragging}>
     <Picture
@@ -43,6 +49,7 @@ pub view Stage() {
     <ul class="signs">
       for building in Building.all {
         <li
+          class="for-{building.name}"
           class.customer={workshop.rig.weekday.orders().any(order => order.building == building)}
           style.left="{whole_town.percent_across(building.middle())}%"
         >

@@ -1,19 +1,22 @@
 // The slider that moves the sun, with each order's hours marked along it.
+import ../daytime
 import ../sun { sunrise, sunset, tick }
 import ../workshop
+import ./stage
 
 pub view Sundial() {
   <div class="sundial">
-    <time>{sun.clock(workshop.minute)}</time>
+    <time>{sun.clock(stage.shot.minute)}</time>
     <div class="track">
       <input
         type="range"
         aria-label="Time of day"
-        aria-valuetext={sun.clock(workshop.minute)}
+        aria-valuetext={sun.clock(stage.shot.minute)}
         min={sunrise}
         max={sunset}
         step={tick}
-        value={workshop.minute}
+        value={stage.shot.minute}
+        disabled={daytime.is_running}
         on.input={workshop.hold_sun(value)}
       />
       <div class="hours" aria-hidden="true">
@@ -26,7 +29,9 @@ pub view Sundial() {
         }
       </div>
     </div>
-    <small class="muted wide-only">"Move the sun to aim"</small>
+    <small class="muted wide-only">
+      if daytime.is_running { "Nothing may move" } else { "Move the sun to aim" }
+    </small>
   </div>
 }
 

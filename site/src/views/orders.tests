@@ -1,0 +1,61 @@
+import test_tabs { css, open_tab, wait }
+import ../heat { Reading }
+import ../player { drag, run_to_evening, set_up, sliders }
+import ../rigs { scorcher, solution, whole_day }
+import ../town { Building }
+
+with test_tabs
+
+// Adds up a building's warmth over some ticks, without the code that the page uses.
+fn warmth(readings: [Reading], building: Building) -> Text {
+  (readings.sum(reading => reading.energy[Int(building)]) / 1000).with_commas()
+}
+
+test "an order states its hours, and a click on it holds the sun in their middle" {
+  tab = open_tab("/")
+  expect tab.texts(css(".order .hours")) == ["06:30–07:30", "11:00–13:00"]
+  expect tab.texts(css(".tally")) == ["0 of 500", "0 of 1,300"]
+  tab.click(css("button", showing: "Bakery"))
+  expect tab.texts(css("time")) == ["12:00"]
+}
+
+test "each order fills during its own hours, whether the day is watched or skipped" {
+  readings = whole_day(:monday, solution(:monday)).readings
+  (baths, bread) = (warmth(readings[45..75], :bathhouse), warmth(readings[180..240], :bakery))
+  tab = open_tab("/")
+  tab.set_frame_rate(4)
+  set_up(tab, solution(:monday))
+  tab.click("Run the day")
+  wait(5s)
+  expect tab.texts(css("aside .tally")) == ["{baths} of 500", "0 of 1,300"]
+  expect tab.texts(css("aside .standing")) == ["Met", "Ovens hot at noon"]
+  tab.click("Skip to evening")
+  expect tab.texts(css("aside .tally")) == ["{baths} of 500", "{bread} of 1,300"]
+}
+
+test "nothing can be moved while the day runs" {
+  tab = open_tab("/")
+  tab.set_frame_rate(4)
+  set_up(tab, solution(:monday))
+  tab.click("Run the day")
+  drag(tab, (77.0, 24.0), (90.0, 40.0))
+  expect sliders(tab) == "77 24 0 35"
+  expect ["Curve", "Put away", "Left reader", "Time of day"].all(label => tab.is_disabled(label))
+
+  tab.click("Stop")
+  drag(tab, (77.0, 24.0), (90.0, 40.0))
+  expect sliders(tab) == "90 40 0 35"
+}
+
+test "a day that's stopped starts again from sunrise, with nothing carried over" {
+  tab = open_tab("/")
+  tab.set_frame_rate(4)
+  tab.click("Run the day")
+  wait(4s)
+  expect tab.texts(css(".standing"))[0] == "Too cold"
+  tab.click("Stop")
+  tab.click("Run the day")
+  wait(500ms)
+  expect tab.texts(css("time"))[0] < "06:00"
+  expect tab.texts(css(".tally")) == ["0 of 500", "0 of 1,300"]
+}
