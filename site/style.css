@@ -10,8 +10,12 @@
   --panel: #252030;
 }
 
-body, .game { background: #17141f; }
+html, body, .game { background: #17141f; }
+.game { --card: var(--panel); --popover: var(--panel); --background: var(--panel); --secondary: #3a3348; --muted: #322b40; --accent: #453c56; --border: #3d3550; }
+:root:has(:modal) { overflow: hidden; }
+
 h1, h2, h3, p { margin: 0; }
+h2, h3 { font-family: var(--font-heading); }
 canvas { display: block; width: 100%; }
 input[type="range"] { accent-color: var(--sun); }
 

@@ -1,6 +1,8 @@
 import icons { Icon }
 import widgets/toasts
+import ./daytime
 import ./views/bench { Bench }
+import ./views/evening { Evening }
 import ./views/orders { Orders }
 import ./views/stage { Stage }
 import ./views/sundial { Sundial }
@@ -15,6 +17,7 @@ view Page() {
       <Bench/>
       <Orders/>
     </main>
+    if daytime.shows_report and daytime.day is some(day) { <Evening day={day}/> }
     <toasts.ToastList/>
   </div>
 }

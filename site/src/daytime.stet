@@ -8,15 +8,20 @@ const usual_pace = 75.0
 const watchful_pace = 30.0
 
 pub var day: Day? = none
+pub var shows_report = false
 
 pub live is_running = @day is some(day) and not day.is_over()
 
 pub fn start(rig: Rig) { @day = Day(rig) }
 pub fn forget() { @day = none }
 pub fn skip_to_evening() { run_until(sunset) }
+pub fn open_report() { @shows_report = true }
+pub fn close_report() { @shows_report = false }
 
 fn run_until(minute: Minute) {
+  if not @is_running { return }
   if edit @day is some(day) { day.run_until(minute) }
+  if not @is_running { open_report() }
 }
 
 fn pace() -> F64 {

@@ -56,3 +56,5 @@ pub fn rays_in_tick(minute: Int) -> List<Ray> {
 }
 
 pub fn clock(minute: Int) -> Text { "{(minute / 60).zero_pad(2)}:{(minute % 60).zero_pad(2)}" }
+
+pub fn percent_of_day(minutes: Int) -> F64 { 100.0 * F64(minutes) / F64(sunset - sunrise) }

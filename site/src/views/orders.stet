@@ -86,7 +86,11 @@ view Thatch() {
 // The main button stays in place from one job to the next, so that it keeps the focus.
 view RunButtons() {
   <div class="run">
-    if daytime.is_running { <button on.click={daytime.forget()}>"Stop"</button> }
+    if daytime.is_running {
+      <button on.click={daytime.forget()}>"Stop"</button>
+    } else if daytime.day is not none {
+      <button on.click={daytime.open_report()}>"Report"</button>
+    }
     <button
       class="primary"
       on.click={if daytime.is_running { daytime.skip_to_evening() } else { workshop.run_day() }}

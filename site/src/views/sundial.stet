@@ -23,8 +23,8 @@ pub view Sundial() {
         for order in workshop.rig.weekday.orders() {
           <span
             class="for-{order.building.name}"
-            style.left="{percent_of_day(order.from - sunrise)}%"
-            style.width="{percent_of_day(order.until - order.from)}%"
+            style.left="{sun.percent_of_day(order.from - sunrise)}%"
+            style.width="{sun.percent_of_day(order.until - order.from)}%"
           ></span>
         }
       </div>
@@ -34,5 +34,3 @@ pub view Sundial() {
     </small>
   </div>
 }
-
-fn percent_of_day(minutes: Int) -> F64 { 100.0 * F64(minutes) / F64(sunset - sunrise) }

@@ -1,0 +1,13 @@
+.evening { width: 74rem; max-width: calc(100vw - 1.5rem); max-height: calc(100dvh - 1.5rem); background: var(--panel); }
+
+header { display: flex; flex-wrap: wrap; align-items: center; gap: 0.5rem; }
+hgroup { flex: 1 1 18rem; }
+h2 { font-size: 1.7rem; }
+.won { color: var(--sun); }
+
+.findings { display: grid; grid-template-columns: minmax(0, 3fr) minmax(0, 5fr); align-items: start; gap: 1.25rem; }
+.verdicts { display: grid; gap: 0.45rem; }
+
+@media (width < 60rem) {
+  .findings { grid-template-columns: minmax(0, 1fr); }
+}
