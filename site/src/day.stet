@@ -1,6 +1,6 @@
 // One run of the sun over a rig, from sunrise to sunset.
 import ./heat { Reading, one_sun_of_heat }
-import ./lens { Lens }
+import ./lens { Mount }
 import ./light { Scene }
 import ./rig { Rig }
 import ./sun { Minute, sunrise, sunset, tick }
@@ -79,14 +79,12 @@ pub fn Day.smokes(self) -> List<Smoke> {
 }
 
 // The lens that was sending the most light to the spot when it began to smoke.
-pub fn Day.culprit(self, smoke: Smoke) -> Lens? {
+pub fn Day.culprit(self, smoke: Smoke) -> Mount? {
   scene = Scene(@rig.mounts)
   landings = sun.rays_in_tick(smoke.minute)
     .map(ray => scene.trace(ray).landing)
     .filter(landing => heat.thatch_under(landing) == smoke.meter)
-  @rig.mounts
-    .map(mount => mount.lens)
-    .max_by(lens => landings.filter(landing => landing.lens == lens).sum(landing => landing.energy))
+  @rig.mounts.max_by(mount => landings.filter(it => it.lens == mount.lens).sum(it => it.energy))
 }
 
 pub fn Day.is_won(self) -> Bool {

@@ -37,7 +37,7 @@ test "smoke begins on the line from the sun through the lens that's blamed for i
     mount(:left_reader, 20, 29, 0, 55), mount(:right_reader, 100, 29, 0, 55),
   ])
   smokes = day.smokes()
-  expect smokes.map(smoke => (smoke.building, day.culprit(smoke)))
+  expect smokes.map(smoke => (smoke.building, day.culprit(smoke)?.lens))
     == [(:cobbler, :left_reader), (:beekeeper, :right_reader), (:barn, :left_reader)]
   for smoke in smokes {
     pivot = day.rig.mounts[if smoke.building == :beekeeper { 1 } else { 0 }].pivot()

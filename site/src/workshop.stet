@@ -37,6 +37,7 @@ pub fn run_day() {
   daytime.start(@built)
 }
 
+pub fn select(lens: Lens) { @selected = lens }
 pub fn hold_sun(minute: Minute) { @minute = minute }
 
 // Selects a lens, and mounts it first if it's still in the drawer. Returns false if there's no

@@ -18,3 +18,14 @@ pub fn Camera.percent_across(self, x: F64) -> F64 { 100.0 * (x - @corner.x) / @w
 pub fn Camera.point_at(self, across: F64, down: F64) -> Vector {
   @corner + Vector(across * @width, (1.0 - down) * @height())
 }
+
+// A close shot from the ground up, with room round a spot on a roof and round a lens's pivot.
+pub fn Camera.framing(spot: Vector, pivot: Vector) -> Camera {
+  (bottom, margin) = (-2.0, 10.0)
+  needed = max((spot.x - pivot.x).abs() + 3.0 * margin, (pivot.y + margin - bottom) * aspect)
+  width = min(needed, whole_town.width)
+  leftmost = whole_town.corner.x
+  left = ((spot.x + pivot.x - width) / 2.0).clamp(leftmost, leftmost + (whole_town.width - width))
+  top = whole_town.corner.y + whole_town.height()
+  Camera { corner: Vector(left, min(bottom, top - width / aspect)), width }
+}

@@ -5,8 +5,11 @@ hgroup { flex: 1 1 18rem; }
 h2 { font-size: 1.7rem; }
 .won { color: var(--sun); }
 
-.findings { display: grid; grid-template-columns: minmax(0, 3fr) minmax(0, 5fr); align-items: start; gap: 1.25rem; }
+.findings { display: grid; grid-template-columns: minmax(0, 5fr) minmax(0, 7fr); align-items: start; gap: 1.25rem; }
 .verdicts { display: grid; gap: 0.45rem; }
+
+figure { display: grid; gap: 0.4rem; margin: 0 0 0.4rem; font-size: 0.875rem; }
+figure :global(canvas) { border-radius: 8px; }
 
 @media (width < 60rem) {
   .findings { grid-template-columns: minmax(0, 1fr); }

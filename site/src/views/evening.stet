@@ -2,9 +2,12 @@
 import widgets/dialog
 import ../day { Day }
 import ../daytime
+import ../paint/picture { Picture, Shot }
 import ../report
+import ../sun
 import ./charts { Charts }
 import ./orders { OrderCard }
+import ./replay { Replays }
 
 pub view Evening(day: Day) {
   live weekday = day.rig.weekday
@@ -19,9 +22,30 @@ pub view Evening(day: Day) {
     </header>
     <div class="findings">
       <div class="verdicts">
+        if day.smokes().first() is some(smoke) {
+          <Replays key={smoke.building} day={day} first={smoke}/>
+        } else {
+          <Postcard day={day}/>
+        }
         for order in @weekday.orders() { <OrderCard order={order}/> }
       </div>
       <Charts day={day}/>
     </div>
   </dialog.AlertDialog>
+}
+
+// A day with no smoke has nothing to replay, so it gets a picture of its last order.
+view Postcard(day: Day) {
+  live minute = day.rig.weekday.orders().last()?.midpoint() else panic("every day has an order")
+
+  <figure>
+    <Picture
+      shot={Shot.of_day(day, @minute)}
+      role="img"
+      aria-label="The town at {sun.clock(@minute)}"
+    />
+    <figcaption class="muted">
+      "The town at {sun.clock(@minute)}. No thatch smoked all day."
+    </figcaption>
+  </figure>
 }
