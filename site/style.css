@@ -32,8 +32,12 @@ input[type="range"] { accent-color: var(--sun); }
 .masthead { display: flex; flex-wrap: wrap; align-items: center; gap: 0.4rem 1rem; padding-block: 0.6rem; }
 .masthead h1 { display: flex; flex: 1; align-items: center; gap: 0.6rem; font-size: 1.35rem; white-space: nowrap; }
 .masthead h1 svg { width: 1.8rem; height: 1.8rem; color: var(--sun); }
+.masthead [role="tablist"] { margin: 0; }
+.won-mark { color: var(--sun); }
 
+main > [role="tabpanel"] { margin: 0; padding: 0; }
 .table { display: grid; grid-template: auto 1fr / minmax(0, 1fr) 20rem; gap: var(--gutter); }
+.table > * { margin: 0; }
 .table > aside { grid-area: 1 / 2 / span 2; }
 .panel { border-radius: var(--radius); background: var(--panel); }
 .scene { overflow: hidden; }

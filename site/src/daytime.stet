@@ -1,5 +1,6 @@
 // The state of the day that's being run, or was run last.
 import ./day { Day }
+import ./diary
 import ./rig { Rig }
 import ./sun { Minute, sunrise, sunset }
 
@@ -21,7 +22,10 @@ pub fn close_report() { @shows_report = false }
 fn run_until(minute: Minute) {
   if not @is_running { return }
   if edit @day is some(day) { day.run_until(minute) }
-  if not @is_running { open_report() }
+  if @day is some(day) and day.is_over() {
+    diary.record(day)
+    open_report()
+  }
 }
 
 fn pace() -> F64 {

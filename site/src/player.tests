@@ -1,6 +1,21 @@
 // What a player does and sees, for the page tests to share. Positions are in the town's meters.
-import test_tabs { BrowserTab, TestColor, css }
+import json
+import test_tabs { BrowserTab, TestColor, css, open_blank_tab }
 import ./lens { Mount }
+import ./progress { Progress }
+import ./rig { Rig }
+
+// Opens the page for someone who built these rigs on an earlier visit.
+pub fn open_with(rigs: [Rig]) -> BrowserTab {
+  var progress = Progress()
+  for rig in rigs { progress.keep(rig) }
+
+  tab = open_blank_tab()
+  tab.store(:local, "progress", json.encode(progress))
+  tab.visit("/")
+  tab.set_frame_rate(4)
+  tab
+}
 
 pub fn on_canvas(tab: BrowserTab, x: F64, y: F64) -> (F64, F64) {
   scale = tab.bounding_box(css("#town")).width / 126.0

@@ -1,4 +1,5 @@
 // The lenses that a player has put up for one day's puzzle.
+import json { Json }
 import ./lens { Lens, Mount, first_place, highest, last_place, lowest }
 import ./week { Weekday }
 
@@ -9,6 +10,8 @@ pub type Rig { pub readonly weekday: Weekday, pub readonly mounts: List<Mount> }
   claim every i, one in @mounts {
     every j, other in @mounts { i == j or (one.lens != other.lens and are_apart(one, other)) }
   }
+
+pub Rig is Json
 
 fn are_apart(one: Mount, other: Mount) -> Bool {
   (across, up) = (one.place - other.place, one.height - other.height)

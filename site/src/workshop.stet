@@ -1,20 +1,23 @@
 // The state of the rig that's being built.
 import ./daytime
+import ./diary
 import ./grip { Grip }
 import ./lens { Lens, Mount }
 import ./rig { Rig }
 import ./sun { Minute }
 import ./vector { Vector }
+import ./week { Weekday }
 
 // A lens in hand, and where it would be if it were let go now.
 data Drag { pointer: Int, grip: Grip, mount: Mount }
 
-var built = Rig(:monday)
 var drag: Drag? = none
-pub var selected: Lens? = none
+pub var selected: Lens? = :left_reader
 
 // Where the sun is held while the player aims.
-pub var minute: Minute = 7 * 60
+pub var minute: Minute = diary.today.orders()[0].midpoint()
+
+live built = diary.progress.rig_for(diary.today)
 
 // A drag shows at once, but changes what's built only when it ends.
 pub live rig = with_drag(@built, @drag)
@@ -29,7 +32,18 @@ fn with_drag(take rig: Rig, drag: Drag?) -> Rig {
 // Every change to what's built comes through here, and none is made while a day is running.
 fn build(change: fn(edit Rig)) {
   @drag = none
-  if not daytime.is_running { change(edit @built) }
+  if daytime.is_running { return }
+  var changed = copy @built
+  change(edit changed)
+  diary.keep(changed)
+}
+
+pub fn open(weekday: Weekday) {
+  if weekday == diary.today { return }
+  @drag = none
+  @minute = weekday.orders()[0].midpoint()
+  daytime.forget()
+  diary.turn_to(weekday)
 }
 
 pub fn run_day() {

@@ -2,9 +2,11 @@
 import widgets/dialog
 import ../day { Day }
 import ../daytime
+import ../diary
 import ../paint/picture { Picture, Shot }
 import ../report
 import ../sun
+import ../workshop
 import ./charts { Charts }
 import ./orders { OrderCard }
 import ./replay { Replays }
@@ -18,8 +20,26 @@ pub view Evening(day: Day) {
         <p class="muted">"{@weekday.label}'s evening report"</p>
         <h2 class.won={day.is_won()}>{report.headline(day)}</h2>
       </hgroup>
-      <button class="primary" on.click={daytime.close_report()}>"Back to the lenses"</button>
+      <button class.primary={not day.is_won()} on.click={daytime.close_report()}>
+        "Back to the lenses"
+      </button>
+      if day.is_won() and @weekday.next() is some(tomorrow) {
+        <button
+          class="primary"
+          on.click={
+            daytime.close_report()
+            workshop.open(tomorrow)
+          }
+        >
+          "On to {tomorrow.label}"
+        </button>
+      }
     </header>
+    if day.is_won() and diary.progress.is_week_won() {
+      <p class="alert success">
+        "That's the whole week won. The giant wakes to a warm town and a warm loaf, and says that you can keep the spectacles."
+      </p>
+    }
     <div class="findings">
       <div class="verdicts">
         if day.smokes().first() is some(smoke) {

@@ -1,0 +1,74 @@
+import test_tabs { css, open_blank_tab, open_tab }
+import ./player { open_with, run_to_evening, set_up, sliders }
+import ./rigs { mount, rig_of, solution }
+
+with test_tabs
+
+test "each day has its own drawer, orders and rig, which last through a reload" {
+  tab = open_tab("/")
+  set_up(tab, [mount(:left_reader, 20, 40, 10, 50)])
+  tab.click("Tue")
+  expect tab.texts(css(".drawer span")) == ["Left reader", "Right reader", "Smoked glass"]
+  expect tab.texts(css(".tally")) == ["0 of 580", "0 of 1,400", "0 of 350 to 600"]
+  set_up(tab, [mount(:left_reader, 90, 25, -5, -30)])
+
+  tab.reload()
+  expect tab.is_visible("Mind the cream") and sliders(tab) == "90 25 -5 -30"
+  tab.click("Mon")
+  expect sliders(tab) == "20 40 10 50"
+}
+
+test "the whole week can be played through" {
+  set_time_limit(3m)
+  tab = open_with(Weekday.all.map(weekday => rig_of(weekday, solution(weekday))))
+  for i, weekday in Weekday.all {
+    expect tab.count(css(".won-mark")) == i
+    run_to_evening(tab)
+    expect tab.has_text(css("dialog"), "the whole week won") == (weekday == :saturday)
+    if weekday.next() is some(tomorrow) { tab.click("On to {tomorrow.label}") }
+  }
+
+  tab.reload()
+  expect tab.count(css(".won-mark")) == 6
+}
+
+test "a day that's lost isn't ticked off" {
+  tab = open_tab("/")
+  run_to_evening(tab)
+  expect not tab.is_visible("On to Tuesday") and tab.count(css(".won-mark")) == 0
+}
+
+test "turning to another day stops the one that's running" {
+  tab = open_with([rig_of(:monday, solution(:monday))])
+  tab.click("Run the day")
+  tab.click("Wed")
+  expect tab.is_visible("Run the day") and tab.is_enabled("Monocle")
+  expect tab.texts(css(".tally")) == ["0 of 540", "0 of 520"]
+}
+
+test "a lens that's moved in another tab doesn't change a day that's running" {
+  tab = open_with([rig_of(:monday, solution(:monday))])
+  other = open_tab("/")
+  tab.click("Run the day")
+  other.click("Put away")
+  tab.click("Skip to evening")
+  expect tab.is_visible("Everyone warm, and nothing scorched")
+}
+
+test "a saved rig is refused if it mounts one lens twice" {
+  (second, lenses) = each(("right_reader", "2 lenses"), ("left_reader", "1 lens"))
+  saved = `{"rigs":[{"weekday":"monday","mounts":[{"lens":"left_reader","place":20,"height":30},`
+    + `{"lens":"SECOND","place":90,"height":30}]}]}`
+  tab = open_blank_tab()
+  tab.store(:local, "progress", saved.replace("SECOND", second))
+  tab.visit("/")
+  expect tab.name_of(css("#town")) == "The town at 07:00, under {lenses}"
+}
+
+test "the game can be played when nothing can be saved" {
+  tab = open_tab("/")
+  tab.set_storage_full(true)
+  set_up(tab, solution(:monday))
+  expect tab.name_of(css("#town")) == "The town at 07:00, under 2 lenses"
+  expect sliders(tab) == "77 24 0 35"
+}

@@ -1,0 +1,48 @@
+// What's kept between visits: each day's rig, and which days have been won.
+import json { Json }
+import ./day { Day }
+import ./lens { Mount }
+import ./rig { Rig }
+import ./week { Weekday }
+
+pub type Progress {
+  rigs: List<Rig> = [],
+  pub readonly won: List<Weekday> = [],
+  pub last_opened: Weekday = :monday,
+}
+
+pub Progress is Json
+
+pub fn Progress.new() -> Progress { Progress {} }
+
+pub fn Progress.rig_for(self, weekday: Weekday) -> Rig {
+  claim result.weekday == weekday
+
+  @rigs.first_where(rig => rig.weekday == weekday) else first_rig(weekday)
+}
+
+// The week begins with one lens already up, though not yet aimed, so that there's light to look at.
+fn first_rig(weekday: Weekday) -> Rig {
+  var rig = Rig(weekday)
+  if weekday == :monday {
+    _ = rig.put(Mount { lens: :left_reader, place: 42, height: 25, tilt: -64 })
+  }
+
+  rig
+}
+
+pub fn Progress.keep(edit self, rig: Rig) {
+  @rigs.retain(other => other.weekday != rig.weekday)
+  @rigs.push(rig)
+}
+
+pub fn Progress.record(edit self, day: Day) {
+  // A day is ticked off just when it's won, and stays so.
+  claim every weekday: Weekday {
+    @won.has(weekday) == ((old @won).has(weekday) or (weekday == day.rig.weekday and day.is_won()))
+  }
+
+  if day.is_won() and not @won.has(day.rig.weekday) { @won.push(day.rig.weekday) }
+}
+
+pub fn Progress.is_week_won(self) -> Bool { Weekday.all.all(weekday => @won.has(weekday)) }
