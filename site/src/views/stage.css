@@ -17,8 +17,11 @@
 }
 
 .signs .customer { color: var(--building); font-weight: 700; }
+.signs small { color: #f3e9da; font-size: 0.92em; font-weight: 400; font-variant-numeric: tabular-nums; }
+.signs .risky { color: #ff7a6b; font-weight: 700; }
 
 @container (width < 36rem) {
-  .signs li { font-size: 0.6rem; }
-  .signs li:not(.customer) { display: none; }
+  .signs { height: 0.8rem; }
+  .signs li { top: calc(100% - 1.6rem); font-size: 0.6rem; }
+  .signs li:not(.customer) span { display: none; }
 }

@@ -1,7 +1,9 @@
 // The picture of the town, with the buildings' names under it.
 import ../daytime
+import ../glance
 import ../paint/camera { whole_town }
 import ../paint/picture { Picture, Shot }
+import ../report
 import ../sun
 import ../town { Building }
 import ../vector { Vector }
@@ -46,16 +48,27 @@ pub view Stage() {
       on.pointerup={workshop.let_go(event.id)}
       on.pointercancel={workshop.cancel_drag()}
     />
-    <ul class="signs">
-      for building in Building.all {
-        <li
-          class="for-{building.name}"
-          class.customer={workshop.rig.weekday.orders().any(order => order.building == building)}
-          style.left="{whole_town.percent_across(building.middle())}%"
-        >
-          <span>{building.label}</span>
-        </li>
-      }
-    </ul>
+    <Signs/>
   </div>
+}
+
+view Signs() {
+  live glances = glance.at(workshop.rig.weekday, @shot.mounts, @shot.minute)
+
+  <ul class="signs">
+    for building in Building.all {
+      <li
+        class="for-{building.name}"
+        class.customer={workshop.rig.weekday.orders().any(order => order.building == building)}
+        style.left="{whole_town.percent_across(building.middle())}%"
+      >
+        <span>{building.label}</span>
+        match @glances[Int(building)] {
+          :nothing => {}
+          :pace(warmth) => <small>"{warmth.with_commas()} at this rate"</small>
+          :glare(tenths, is_risky) => <small class.risky={is_risky}>{report.suns(tenths)}</small>
+        }
+      </li>
+    }
+  </ul>
 }

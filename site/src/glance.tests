@@ -1,0 +1,20 @@
+import ./rigs { mount }
+import ./sun { noon, sunrise, sunset }
+
+test "only an open order has a pace" {
+  // The bakery is 8 meters wide, and its order lasts 120 minutes.
+  expect at(:monday, [], noon - 1).filter(glance => glance != :nothing) == [:pace(960)]
+}
+
+test "the bare sun is never called a glare" {
+  for minute in sunrise..=sunset by 10 {
+    expect not at(:friday, [], minute).any(glance => glance is :glare(_, _))
+  }
+}
+
+test "a glare is risky by that day's smoke point" {
+  // Twenty meters of light, less 8%, are gathered onto about four.
+  mounts = [mount(:left_reader, 65, 36, 0, 45)]
+  expect at(:monday, mounts, noon)[Int(Building.inn)] is :glare(40..=69, false)
+  expect at(:friday, mounts, noon)[Int(Building.inn)] is :glare(40..=69, true)
+}
