@@ -33,6 +33,7 @@ input[type="range"] { accent-color: var(--sun); }
 .masthead h1 { display: flex; flex: 1; align-items: center; gap: 0.6rem; font-size: 1.35rem; white-space: nowrap; }
 .masthead h1 svg { width: 1.8rem; height: 1.8rem; color: var(--sun); }
 .masthead [role="tablist"] { margin: 0; }
+.tools { display: flex; }
 .won-mark { color: var(--sun); }
 
 main > [role="tabpanel"] { margin: 0; padding: 0; }

@@ -1,6 +1,7 @@
 import icons { Icon }
 import widgets/tabs
 import widgets/toasts
+import widgets/tooltips
 import ./daytime
 import ./diary
 import ./views/bench { Bench }
@@ -16,6 +17,7 @@ view Page() {
     <header class="masthead">
       <h1><Icon name={icons.glasses}/>"The Giant's Spare Spectacles"</h1>
       <Week/>
+      <Tools/>
     </header>
     <main>
       <tabs.Panel id="week">
@@ -28,6 +30,7 @@ view Page() {
     </main>
     if daytime.shows_report and daytime.day is some(day) { <Evening day={day}/> }
     <toasts.ToastList/>
+    <tooltips.Tooltips/>
   </div>
 }
 
@@ -46,4 +49,27 @@ view Week() {
       }
     }
   </tabs.Tabs>
+}
+
+view Tools() {
+  <div class="tools">
+    <button
+      class="ghost icon"
+      aria-label="Undo"
+      data-tip="Undo"
+      disabled={daytime.is_running or not diary.can_undo}
+      on.click={workshop.undo()}
+    >
+      <Icon name={icons.undo_2}/>
+    </button>
+    <button
+      class="ghost icon"
+      aria-label="Redo"
+      data-tip="Redo"
+      disabled={daytime.is_running or not diary.can_redo}
+      on.click={workshop.redo()}
+    >
+      <Icon name={icons.redo_2}/>
+    </button>
+  </div>
 }

@@ -1,21 +1,59 @@
-// The state of the week, which is saved in the browser.
+// The state of the week, which is saved in the browser, and the steps that can be undone.
 import storage
+import extra/undo { History }
 import ./day { Day }
 import ./progress { Progress }
 import ./rig { Rig }
 import ./week { Weekday }
 
-live slot = storage.slot("progress", Progress())
+var history = History<Rig>.new()
 
-pub live progress = @slot.value
+// The control that made the last change. A run of changes by one control is undone as one step.
+var last_control: Text? = none
+
+// Undo mustn't erase what another tab has built.
+live slot = storage.slot("progress", Progress(), on.outside_change: forget_history())
 
 // Each tab has its own day open, though they share what's been built and won.
 pub var today = @slot.value.last_opened
 
+pub live progress = @slot.value
+pub live rig = @progress.rig_for(@today)
+pub live can_undo = @history.can_undo()
+pub live can_redo = @history.can_redo()
+
 pub fn turn_to(weekday: Weekday) {
   @today = weekday
   @slot.change(it => it.last_opened = weekday)
+  forget_history()
 }
 
-pub fn keep(rig: Rig) { @slot.change(it => it.keep(rig)) }
 pub fn record(day: Day) { @slot.change(it => it.record(day)) }
+
+pub fn change_rig(control: Text?, change: fn(edit Rig)) {
+  var changed = copy @rig
+  change(edit changed)
+  if changed == @rig { return }
+  if control is none or control != @last_control { @history.record(@rig) }
+  save(changed, control)
+}
+
+pub fn undo() {
+  var earlier = copy @rig
+  if @history.undo(edit earlier) { save(earlier, none) }
+}
+
+pub fn redo() {
+  var later = copy @rig
+  if @history.redo(edit later) { save(later, none) }
+}
+
+fn save(changed: Rig, control: Text?) {
+  @last_control = control
+  @slot.change(it => it.keep(changed))
+}
+
+fn forget_history() {
+  @history.clear()
+  @last_control = none
+}

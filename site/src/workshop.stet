@@ -17,10 +17,8 @@ pub var selected: Lens? = :left_reader
 // Where the sun is held while the player aims.
 pub var minute: Minute = diary.today.orders()[0].midpoint()
 
-live built = diary.progress.rig_for(diary.today)
-
 // A drag shows at once, but changes what's built only when it ends.
-pub live rig = with_drag(@built, @drag)
+pub live rig = with_drag(diary.rig, @drag)
 pub live is_dragging = @drag is not none
 pub live selected_mount = @rig.mounts.first_where(mount => mount.lens == @selected)
 
@@ -29,14 +27,14 @@ fn with_drag(take rig: Rig, drag: Drag?) -> Rig {
   rig
 }
 
-// Every change to what's built comes through here, and none is made while a day is running.
-fn build(change: fn(edit Rig)) {
+// Every change to the rig comes through here, so that none is made while a day is running.
+fn build(change: fn()) {
   @drag = none
-  if daytime.is_running { return }
-  var changed = copy @built
-  change(edit changed)
-  diary.keep(changed)
+  if not daytime.is_running { change() }
 }
+
+pub fn undo() { build(() => diary.undo()) }
+pub fn redo() { build(() => diary.redo()) }
 
 pub fn open(weekday: Weekday) {
   if weekday == diary.today { return }
@@ -48,7 +46,7 @@ pub fn open(weekday: Weekday) {
 
 pub fn run_day() {
   @drag = none
-  daytime.start(@built)
+  daytime.start(diary.rig)
 }
 
 pub fn select(lens: Lens) { @selected = lens }
@@ -68,9 +66,14 @@ pub fn pick(lens: Lens) -> Bool {
 }
 
 // A lens that would touch another stays where it is.
-pub fn adjust(mount: Mount) { build(rig => _ = rig.put(mount)) }
+pub fn adjust(mount: Mount, control: Str? = none) {
+  of_lens = control.map(name => "{mount.lens.name} {name}")
+  build(() => diary.change_rig(of_lens, it => _ = it.put(mount)))
+}
 
-pub fn put_away(lens: Lens) { build(rig => rig.take_down(lens)) }
+pub fn put_away(lens: Lens) {
+  build(() => diary.change_rig(none, it => it.take_down(lens)))
+}
 
 // What a press at this point would take hold of.
 pub fn within_reach(point: Vector, reach: F64) -> (Mount, Grip)? {
@@ -95,7 +98,7 @@ pub fn grab(pointer: Int, point: Vector, reach: F64) {
 pub fn drag_to(pointer: Int, point: Vector) {
   held = @drag else return
   if held.pointer != pointer { return }
-  mount = @built.nearest_room(held.grip.dragged(held.mount, point)) else return
+  mount = diary.rig.nearest_room(held.grip.dragged(held.mount, point)) else return
   @drag = Drag { ..held, mount }
 }
 

@@ -52,9 +52,24 @@ view DrawerLens(lens: Lens) {
 }
 
 view Controls(mount: Mount) {
+  var obstacle: Lens? = none
+
+  action slide(control: Text, wanted: Mount) {
+    restart if running
+
+    @obstacle = workshop.rig.obstacle(wanted)
+    workshop.adjust(wanted, control: control)
+    await sleep(3s)
+    @obstacle = none
+  }
+
   <header>
     <h3>{mount.lens.label}</h3>
-    <small class="muted">"{mount.lens.width} m wide, refractive index {mount.lens.index}"</small>
+    if @obstacle is some(other) {
+      <small class="danger" role="alert">"The {other.label.lower_ascii()} is in the way."</small>
+    } else {
+      <small class="muted">"{mount.lens.width} m wide, refractive index {mount.lens.index}"</small>
+    }
     <button class="ghost small" on.click={workshop.put_away(mount.lens)}>
       <Icon name={icons.archive}/>"Put away"
     </button>
@@ -65,7 +80,7 @@ view Controls(mount: Mount) {
     high={roundest}
     setting={mount.curve}
     reading={describe_curve(mount.curve)}
-    on.slide={workshop.adjust(Mount { ..mount, curve: value })}
+    on.slide={slide("curve", Mount { ..mount, curve: value })}
   />
   <Slider
     label="Tilt"
@@ -73,7 +88,7 @@ view Controls(mount: Mount) {
     high={steepest}
     setting={mount.tilt}
     reading={describe_tilt(mount.tilt)}
-    on.slide={workshop.adjust(Mount { ..mount, tilt: value })}
+    on.slide={slide("tilt", Mount { ..mount, tilt: value })}
   />
   <Slider
     label="Height"
@@ -81,7 +96,7 @@ view Controls(mount: Mount) {
     high={highest}
     setting={mount.height}
     reading="{mount.height} m"
-    on.slide={workshop.adjust(Mount { ..mount, height: value })}
+    on.slide={slide("height", Mount { ..mount, height: value })}
   />
   <Slider
     label="Pole"
@@ -89,7 +104,7 @@ view Controls(mount: Mount) {
     high={last_place}
     setting={mount.place}
     reading="{mount.place} m from the east"
-    on.slide={workshop.adjust(Mount { ..mount, place: value })}
+    on.slide={slide("pole", Mount { ..mount, place: value })}
   />
 }
 

@@ -28,5 +28,35 @@ test "a slider can't push one lens into another" {
   tab = open_tab("/")
   set_up(tab, [mount(:left_reader, 20, 30, 0, 30), mount(:right_reader, 90, 30, 0, 30)])
   tab.type("Pole", "30")
-  expect sliders(tab) == "90 30 0 30"
+  expect sliders(tab) == "90 30 0 30" and tab.is_visible("The left reader is in the way.")
+  tab.type("Pole", "60")
+  expect not tab.is_visible("The left reader is in the way.")
+}
+
+test "a run of one slider is undone as one step, and can be redone" {
+  tab = open_tab("/")
+  for curve in ["40", "50", "60"] { tab.type("Curve", curve) }
+  tab.type("Height", "40")
+  tab.click("Put away")
+  for expected in ["42 40 -64 60", "42 25 -64 60", "42 25 -64 30"] {
+    tab.click("Undo")
+    expect sliders(tab) == expected
+  }
+
+  expect tab.is_disabled("Undo")
+  tab.click("Redo")
+  expect sliders(tab) == "42 25 -64 60"
+}
+
+test "Undo can't reach into a running day, another day, or another tab's work" {
+  tab = open_tab("/")
+  tab.type("Curve", "40")
+  expect tab.is_enabled("Undo")
+  match each(0..3) {
+    0 => tab.click("Run the day")
+    1 => tab.click("Tue")
+    else => open_tab("/").click("Right reader")
+  }
+
+  expect tab.is_disabled("Undo")
 }

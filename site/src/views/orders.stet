@@ -16,7 +16,7 @@ pub view Orders() {
         <li>
           <button
             class="plain"
-            title="Hold the sun at {sun.clock(order.midpoint())}"
+            data-tip="Hold the sun at {sun.clock(order.midpoint())}"
             disabled={daytime.is_running}
             on.click={workshop.hold_sun(order.midpoint())}
           >
