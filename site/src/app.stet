@@ -4,8 +4,10 @@ import widgets/toasts
 import widgets/tooltips
 import ./daytime
 import ./diary
+import ./keys
 import ./views/bench { Bench }
 import ./views/evening { Evening }
+import ./views/help { Help }
 import ./views/orders { Orders }
 import ./views/stage { Stage }
 import ./views/sundial { Sundial }
@@ -13,7 +15,7 @@ import ./week { Weekday }
 import ./workshop
 
 view Page() {
-  <div class="game dark">
+  <div class="game dark" on.keydown={keys.press(event, keys.anywhere)}>
     <header class="masthead">
       <h1><Icon name={icons.glasses}/>"The Giant's Spare Spectacles"</h1>
       <Week/>
@@ -52,6 +54,8 @@ view Week() {
 }
 
 view Tools() {
+  var shows_help = false
+
   <div class="tools">
     <button
       class="ghost icon"
@@ -71,5 +75,9 @@ view Tools() {
     >
       <Icon name={icons.redo_2}/>
     </button>
+    <button class="ghost" on.click={@shows_help = true}>
+      <Icon name={icons.circle_help}/>"How to play"
+    </button>
+    if @shows_help { <Help on.close={@shows_help = false}/> }
   </div>
 }

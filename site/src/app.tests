@@ -72,3 +72,27 @@ test "the game can be played when nothing can be saved" {
   expect tab.name_of(css("#town")) == "The town at 07:00, under 2 lenses"
   expect sliders(tab) == "77 24 0 35"
 }
+
+test "a newcomer is told what to do first, and can read more" {
+  tab = open_tab("/")
+  expect tab.is_visible(css(".coach"))
+  tab.click("How to play")
+  tab.press("r")
+  tab.click("Close")
+  tab.type("Height", "30")
+  expect not tab.is_visible(css(".coach"))
+}
+
+test "the busiest day and its report fit a phone" {
+  tab = open_with([rig_of(:saturday, solution(:saturday))])
+  tab.resize(360, 740)
+  tab.click("Sat")
+  expect not tab.overflows_horizontally(css("html"))
+  run_to_evening(tab)
+  expect not tab.overflows_horizontally(css("dialog"))
+}
+
+test "the page survives being used at random" {
+  set_time_limit(4m)
+  open_with([]).run_random_steps(60)
+}

@@ -7,6 +7,7 @@ pub type Rig { pub readonly weekday: Weekday, pub readonly mounts: List<Mount> }
   // Every lens comes from that day's drawer.
   claim every mount in @mounts { @weekday.drawer().has(mount.lens) }
   // Each is mounted once at most, and has room to swing without touching another.
+  // allow(slow-guard): there are only six lenses, so a longer list soon fails.
   claim every i, one in @mounts {
     every j, other in @mounts { i == j or (one.lens != other.lens and are_apart(one, other)) }
   }

@@ -104,7 +104,7 @@ view Controls(mount: Mount) {
     high={last_place}
     setting={mount.place}
     reading="{mount.place} m from the east"
-    on.slide={slide("pole", Mount { ..mount, place: value })}
+    on.slide={slide("place", Mount { ..mount, place: value })}
   />
 }
 

@@ -2,6 +2,17 @@
 .can-grab { cursor: grab; }
 .grabbing { cursor: grabbing; }
 
+.coach {
+  position: absolute;
+  top: 4%;
+  right: 2%;
+  padding: 0.3em 0.9em;
+  border-radius: 2em;
+  background: #14101fb0;
+  font: italic max(0.75rem, 1.8cqw) var(--font-heading);
+  pointer-events: none;
+}
+
 .signs { margin: 0; padding: 0; list-style: none; pointer-events: none; }
 
 .signs li {

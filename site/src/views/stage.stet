@@ -1,8 +1,11 @@
 // The picture of the town, with the buildings' names under it.
 import ../daytime
+import ../diary
 import ../glance
+import ../keys
 import ../paint/camera { whole_town }
 import ../paint/picture { Picture, Shot }
+import ../progress { Progress }
 import ../report
 import ../sun
 import ../town { Building }
@@ -38,6 +41,8 @@ pub view Stage() {
       id="town"
       role="img"
       aria-label="The town at {sun.clock(@shot.minute)}, under {@shot.mounts.size.with_noun("lens", "lenses")}"
+      tabindex="0"
+      on.keydown={keys.press(event, keys.on_picture)}
       on.pointerdown={
         if event.button == 0 { workshop.grab(event.id, point_of(event), reach_of(event)) }
       }
@@ -49,6 +54,9 @@ pub view Stage() {
       on.pointercancel={workshop.cancel_drag()}
     />
     <Signs/>
+    if diary.progress == Progress() and not daytime.is_running {
+      <p class="coach">"Drag the lens until its beam falls on the bathhouse."</p>
+    }
   </div>
 }
 
