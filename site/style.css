@@ -11,7 +11,17 @@
 }
 
 html, body, .game { background: #17141f; }
-.game { --card: var(--panel); --popover: var(--panel); --background: var(--panel); --secondary: #3a3348; --muted: #322b40; --accent: #453c56; --border: #3d3550; }
+
+.game {
+  --background: var(--panel);
+  --card: var(--panel);
+  --popover: var(--panel);
+  --secondary: #3a3348;
+  --muted: #322b40;
+  --accent: #453c56;
+  --border: #3d3550;
+}
+
 :root:has(:modal) { overflow: hidden; }
 
 h1, h2, h3, p { margin: 0; }
@@ -47,4 +57,12 @@ main > [role="tabpanel"] { margin: 0; padding: 0; }
   .game { padding-inline: 0.5rem; }
   .table { grid-template-columns: minmax(0, 1fr); }
   .table > aside { grid-area: auto; }
+  .masthead { column-gap: 0; }
+  .tools { margin-inline-start: auto; }
+}
+
+/* On a phone, the town stays in sight while the controls scroll under it. */
+@media (width < 60rem) and (orientation: portrait) {
+  html { scroll-padding-top: calc(53vw + 5rem); }
+  .scene { position: sticky; top: 0; z-index: 1; box-shadow: 0 0 0 0.5rem #17141f; }
 }

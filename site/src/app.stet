@@ -75,8 +75,8 @@ view Tools() {
     >
       <Icon name={icons.redo_2}/>
     </button>
-    <button class="ghost" on.click={@shows_help = true}>
-      <Icon name={icons.circle_help}/>"How to play"
+    <button class="ghost" aria-label="How to play" on.click={@shows_help = true}>
+      <Icon name={icons.circle_help}/><span class="wide-only">"How to play"</span>
     </button>
     if @shows_help { <Help on.close={@shows_help = false}/> }
   </div>

@@ -22,7 +22,7 @@ pub fn Weekday.story(self) -> Str {
     :wednesday => "The giant woke in the night to read, and kept all but his monocle. It has to serve both ends of the day."
     :thursday => "The town is baking him a loaf, by way of thanks. That takes more light than any one lens can gather."
     :friday => "There's been no rain all week. The orders are modest, but the thatch will catch at the least excuse."
-    :saturday => "The roofs have been wetted for the fair, and everyone wants something. The whole drawer is yours."
+    :saturday => "A shower has eased the drought in time for the fair, and everyone wants something. The whole drawer is yours."
   }
 }
 

@@ -3,7 +3,7 @@
   grid-template-columns: minmax(0, 2fr) minmax(0, 3fr);
   gap: var(--gutter);
   min-width: 0;
-  min-height: 10.5rem;
+  height: 100%;
   margin: 0;
   padding: 0;
   border: 0;
@@ -15,6 +15,7 @@
   display: flex;
   flex-wrap: wrap;
   justify-content: center;
+  min-height: 10.5rem;
   padding: 0.2rem;
   border: 6px solid #6b4529;
   border-radius: var(--radius);
@@ -58,4 +59,7 @@ header button { margin-inline-start: auto; }
 
 @media (width < 44rem) {
   .bench, .controls { grid-template-columns: minmax(0, 1fr); }
+  .drawer { min-height: 0; }
+  .drawer svg { height: 2.2rem; }
+  header small { order: 1; width: 100%; }
 }

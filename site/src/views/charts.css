@@ -12,7 +12,7 @@ line { stroke: #ff5a4d; stroke-width: 2; }
 
 /* Only the bottom chart has its hours written out, until the rows become cards. */
 .axis { position: relative; display: none; height: 1rem; color: var(--muted-foreground); font-size: 0.7rem; }
-.axis span { position: absolute; translate: -50%; }
+.axis span { position: absolute; translate: -50%; white-space: nowrap; }
 .charts :global(tr:last-child) .axis { display: block; }
 
 .legend { display: flex; flex-wrap: wrap; justify-content: center; gap: 0.2rem 1.2rem; margin-top: 0.6rem; font-size: 0.8rem; }
@@ -24,4 +24,5 @@ line { stroke: #ff5a4d; stroke-width: 2; }
 
 @media (width < 40rem) {
   .axis { display: block; }
+  .charts :global(td.chart-cell) { grid-column: 1 / -1; }
 }

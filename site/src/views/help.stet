@@ -10,11 +10,26 @@ pub view Help(on.close) {
     </header>
     <div class="pages">
       <div class="stack">
-        <p><b>"Mount. "</b>"Pick a lens from the drawer, and drag it about the sky. Its gold handles tilt it, and its blue knob sets the curve."</p>
-        <p><b>"Aim. "</b>"Click an order to hold the sun in its hours, or slide the sun yourself. Watch where the beams go for the rest of the day, too."</p>
-        <p><b>"Run. "</b>"Nothing may move from sunrise to sunset. You win the day if every order is met and no thatch smokes."</p>
-        <p><b>"Warmth "</b>"is the light that lands on a building's roof and walls. A beam of full sunlight a meter wide brings 1 each minute. An order counts only what arrives in its hours."</p>
-        <p><b>"A lens "</b>"only moves light about, and loses a little of it. So beside every bright spot there's a shadow."</p>
+        <p>
+          <b>"Mount. "</b>
+          "Pick a lens from the drawer, and drag it about the sky. Its gold handles tilt it, and its blue knob sets the curve."
+        </p>
+        <p>
+          <b>"Aim. "</b>
+          "Click an order to hold the sun in its hours, or slide the sun yourself. Watch where the beams go for the rest of the day, too."
+        </p>
+        <p>
+          <b>"Run. "</b>
+          "Nothing may move from sunrise to sunset. You win the day if every order is met and no thatch smokes."
+        </p>
+        <p>
+          <b>"Warmth "</b>
+          "is the light that lands on a building's roof and walls. A beam of full sunlight a meter wide brings 1 each minute. An order counts only what arrives in its hours."
+        </p>
+        <p>
+          <b>"A lens "</b>
+          "only moves light about, and loses a little of it. So beside every bright spot there's a shadow."
+        </p>
       </div>
       <div class="keys">
         <shortcuts.Sheet commands={keys.anywhere}/>

@@ -34,5 +34,5 @@
 @container (width < 36rem) {
   .signs { height: 0.8rem; }
   .signs li { top: calc(100% - 1.6rem); font-size: 0.6rem; }
-  .signs li:not(.customer) span { display: none; }
+  .signs li:not(.customer) > :not(.risky) { visibility: hidden; }
 }

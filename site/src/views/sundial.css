@@ -7,5 +7,8 @@ small { width: 9rem; text-align: end; }
 input { display: block; width: 100%; }
 
 /* The margin is half the slider's thumb, so that the marks line up with its middle. */
-.hours { position: relative; height: 5px; margin-inline: 8px; }
-.hours span { position: absolute; height: 100%; border-radius: 3px; background: var(--building); opacity: 0.8; }
+.hours { position: relative; height: 9px; margin-inline: 8px; }
+.hours span { position: absolute; height: 4px; border-radius: 2px; background: var(--building); }
+
+/* The dairy's hours overlap the bakery's. */
+.hours .for-dairy { top: 5px; }
