@@ -69,6 +69,11 @@ fn Day.first_smoky_tick(self, building: Building) -> Int? {
 pub data Smoke { key building: Building, minute: Minute, meter: Int }
 
 pub fn Day.smoke_from(self, building: Building) -> Smoke? {
+  claim (result is none) == (@first_smoky_tick(building) is none)
+  claim if result is some(smoke) and @first_smoky_tick(building) is some(first) {
+    smoke.building == building and smoke.minute == sunrise + first * tick
+  }
+
   reading = @readings[try @first_smoky_tick(building)]
   Smoke { building, minute: reading.minute, meter: reading.hottest_meter(building) }
 }

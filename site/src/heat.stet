@@ -43,12 +43,25 @@ pub fn thatch_under(landing: Landing) -> Int? {
   landing.point.x.floor().to_int_clamped(building.east, building.west() - 1)
 }
 
+spec fn energy_for(building: Building, landing: Landing) -> Int {
+  if landing.surface == :roof(building) or landing.surface == :wall(building) {
+    landing.energy
+  } else {
+    0
+  }
+}
+
 // Shines the rays on the scene for one tick, which follows the reading `before`.
 pub fn shine(scene: Scene, rays: [Ray], minute: Int, before: Reading) -> Reading {
   claim result.minute == minute
 
   // The whole town never gets more than the sun sent.
   claim result.energy.sum() <= rays.sum(ray => ray.energy)
+
+  // Each building gets all that lands on it, and nothing else.
+  claim every building: Building {
+    result.energy_of(building) == rays.sum(ray => energy_for(building, scene.trace(ray).landing))
+  }
 
   var energy: List<Sparks> = List.filled(building_count, 0)
   var thatch: List<Sparks> = before.thatch.map(heat => heat - heat / cooling)
