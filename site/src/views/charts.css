@@ -24,5 +24,5 @@ line { stroke: #ff5a4d; stroke-width: 2; }
 
 @media (width < 40rem) {
   .axis { display: block; }
-  .charts :global(td.chart-cell) { grid-column: 1 / -1; }
+  .charts :global(td.chart-cell) { flex: 1 0 100%; }
 }

@@ -4,6 +4,7 @@ header { display: flex; flex-wrap: wrap; align-items: center; gap: 0.5rem; }
 hgroup { flex: 1 1 18rem; }
 h2 { font-size: 1.7rem; }
 .won { color: var(--sun); }
+.alert { margin-bottom: 0.75rem; }
 
 .findings { display: grid; grid-template-columns: minmax(0, 5fr) minmax(0, 7fr); align-items: start; gap: 1.25rem; }
 .verdicts { display: grid; gap: 0.45rem; }
