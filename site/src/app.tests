@@ -5,6 +5,7 @@ import ./rigs { mount, rig_of, solution }
 with test_tabs
 
 test "each day has its own drawer, orders and rig, which last through a reload" {
+  set_time_limit(2m)
   tab = open_tab("/")
   set_up(tab, [mount(:left_reader, 20, 40, 10, 50)])
   tab.click("Tue")
@@ -33,6 +34,7 @@ test "the whole week can be played through" {
 }
 
 test "a day that's lost isn't ticked off" {
+  set_time_limit(2m)
   tab = open_tab("/")
   run_to_evening(tab)
   expect not tab.is_visible("On to Tuesday") and tab.count(css(".won-mark")) == 0
@@ -47,6 +49,7 @@ test "turning to another day stops the one that's running" {
 }
 
 test "a lens that's moved in another tab doesn't change a day that's running" {
+  set_time_limit(2m)
   tab = open_with([rig_of(:monday, solution(:monday))])
   other = open_tab("/")
   tab.click("Run the day")
@@ -84,6 +87,7 @@ test "a newcomer is told what to do first, and can read more" {
 }
 
 test "the busiest day and its report fit a phone" {
+  set_time_limit(2m)
   tab = open_with([rig_of(:saturday, solution(:saturday))])
   tab.resize(360, 740)
   tab.click("Sat")

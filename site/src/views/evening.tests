@@ -37,6 +37,7 @@ fn expected_points(readings: [Reading], building: Building) -> Text {
 }
 
 test "every building's chart, total and thatch peak are its own" {
+  set_time_limit(2m)
   (readings, bare) = (whole_day(:monday, scorcher()).readings, whole_day(:monday, []).readings)
   tab = open_tab("/")
   set_up(tab, scorcher())

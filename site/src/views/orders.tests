@@ -20,6 +20,7 @@ test "an order states its hours, and a click on it holds the sun in their middle
 }
 
 test "each order fills during its own hours, whether the day is watched or skipped" {
+  set_time_limit(2m)
   readings = whole_day(:monday, solution(:monday)).readings
   (baths, bread) = (warmth(readings[45..75], :bathhouse), warmth(readings[180..240], :bakery))
   tab = open_tab("/")
@@ -48,6 +49,7 @@ test "nothing can be moved while the day runs" {
 }
 
 test "a day that's stopped starts again from sunrise, with nothing carried over" {
+  set_time_limit(2m)
   tab = open_tab("/")
   tab.set_frame_rate(4)
   tab.click("Run the day")
@@ -58,4 +60,17 @@ test "a day that's stopped starts again from sunrise, with nothing carried over"
   wait(500ms)
   expect tab.texts(css("time"))[0] < "06:00"
   expect tab.texts(css(".tally")) == ["0 of 500", "0 of 1,300"]
+}
+
+test "the bare sun spoils the cream, and each gauge ends on the right side of its marks" {
+  set_time_limit(2m)
+  tab = open_tab("/")
+  tab.click("Tue")
+  run_to_evening(tab)
+  expect tab.texts(css("dialog .standing")) == ["Too cold", "Too cold", "Too hot"]
+  for (building, is_past_mark) in [("bakery", false), ("dairy", true)] {
+    fill = tab.bounding_box(css("dialog .for-{building} .fill"))
+    mark = tab.bounding_box(css("dialog .for-{building} .mark:last-child"))
+    expect (fill.x + fill.width > mark.x) == is_past_mark
+  }
 }

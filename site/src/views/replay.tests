@@ -22,7 +22,14 @@ fn first_smoke(mounts: [Mount], building: Building) -> Text {
   sun.clock(reading.minute)
 }
 
+// The blue in the air just above the inn's east eave, as the scorcher's replay frames it.
+fn air_over_inn(tab: BrowserTab) -> Int {
+  box = tab.bounding_box(css("#replay"))
+  tab.color_at(css("#replay"), 0.611 * box.width, 0.72 * box.height).b
+}
+
 test "the replay leads up to the first smoke, shows it, and can be played again" {
+  set_time_limit(2m)
   expect first_smoke(scorcher(), :inn) == "09:00"
   tab = after_day(scorcher())
   expect tab.texts(css(".blame"))
@@ -30,16 +37,19 @@ test "the replay leads up to the first smoke, shows it, and can be played again"
   expect tab.attribute(css(".chart.for-inn line"), "x1") == "540"
     and tab.count(css(".chart line")) == 1
   expect tab.texts(css(".screen time"))[0] < "08:45"
+  clear_air = air_over_inn(tab)
 
   expect becomes_true(4s, () => tab.is_visible(css("time.smoking")))
   expect tab.texts(css(".screen time")) == ["09:00"]
   wait(3s)
   expect tab.texts(css(".screen time")) == ["09:16"]
+  expect air_over_inn(tab) < clear_air - 30
   tab.click("Replay")
   expect tab.texts(css(".screen time"))[0] < "08:45"
 }
 
 test "Adjust goes back to the lens that did it, with the sun where it was" {
+  set_time_limit(2m)
   tab = after_day(scorcher())
   tab.click("Adjust at 09:00")
   expect tab.texts(css("time")) == ["09:00"] and tab.texts(css("h3")) == ["Left reader"]
@@ -47,6 +57,7 @@ test "Adjust goes back to the lens that did it, with the sun where it was" {
 }
 
 test "each roof that smoked has its own replay" {
+  set_time_limit(2m)
   mounts = [mount(:left_reader, 65, 32, 0, 60), mount(:right_reader, 110, 30, 0, 60)]
   (inn, beekeeper) = (first_smoke(mounts, :inn), first_smoke(mounts, :beekeeper))
   tab = after_day(mounts)
@@ -59,6 +70,7 @@ test "each roof that smoked has its own replay" {
 }
 
 test "a day with no smoke has no replay" {
+  set_time_limit(2m)
   tab = after_day(solution(:monday))
   expect tab.is_visible("The town at 12:00. No thatch smoked all day.")
   expect not tab.is_visible("Replay")

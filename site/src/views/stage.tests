@@ -1,6 +1,6 @@
-import test_tabs { BrowserTab, css, open_tab }
-import ../player { color_at, drag, on_canvas, point_at, set_up, sliders }
-import ../rigs { mount }
+import test_tabs { BrowserTab, css, open_tab, wait }
+import ../player { color_at, drag, on_canvas, open_with, point_at, set_up, sliders }
+import ../rigs { mount, rig_of, scorcher }
 
 with test_tabs
 
@@ -71,4 +71,15 @@ test "the signs give an open order's pace, and warn of a glare on thatch" {
   set_up(tab, [mount(:left_reader, 109, 32, 0, 60)])
   expect tab.texts(css(".signs .for-bakery small")) == ["960 at this rate"]
   expect tab.count(css(".signs small")) == 2 and tab.is_visible(css(".for-beekeeper .risky"))
+}
+
+test "smoke is painted over a roof that has been scorched" {
+  set_time_limit(2m)
+  tab = open_with([rig_of(:monday, scorcher())])
+  tab.type("Time of day", "660")
+  clear_air = color_at(tab, 62.0, 9.0).b
+  tab.click("Run the day")
+  wait(6s)
+  expect tab.is_visible("Inn: smoke at 09:00")
+  expect color_at(tab, 62.0, 9.0).b < clear_air - 30
 }
