@@ -62,6 +62,13 @@ test "a ray goes through one lens and then the next, whichever was mounted first
   expect path.landing.lens == :right_reader
 }
 
+test "every surface is inside the circle by which rays skip it" (mount: Mount) {
+  for solid in Scene([mount]).solids {
+    points = solid.sides.flat_map(side => side.arc.points(20))
+    expect points.all(point => (point - solid.center).length() <= solid.radius + 1e-9)
+  }
+}
+
 // The rest is a slow model of the glass, which knows it only as a polygon of many sides.
 
 fn polygon(mount: Mount) -> List<(Vector, Vector)> {

@@ -1,6 +1,6 @@
 import test_tabs { css, open_tab }
-import ../player { set_up, sliders }
-import ../rigs { mount }
+import ../player { open_with, set_up, sliders }
+import ../rigs { mount, rig_of }
 
 with test_tabs
 
@@ -59,4 +59,16 @@ test "Undo can't reach into a running day, another day, or another tab's work" {
   }
 
   expect tab.is_disabled("Undo")
+}
+
+test "a lens stays in the drawer if the sky has no room for it" {
+  mounts = [
+    mount(:left_reader, 26, 34, 0, 0), mount(:smoked, 60, 34, 0, 0),
+    mount(:right_reader, 94, 34, 0, 0),
+  ]
+  tab = open_with([rig_of(:saturday, mounts)])
+  tab.click("Sat")
+  tab.click("Monocle")
+  expect tab.is_visible("There's no room for it. Move the other lenses aside.")
+  expect tab.name_of(css("#town")) == "The town at 07:00, under 3 lenses"
 }

@@ -43,6 +43,12 @@ test "every building's chart, total and thatch peak are its own" {
   set_up(tab, scorcher())
   run_to_evening(tab)
 
+  // Every chart is scaled to the tallest figure, which is the bakery's at noon.
+  top = readings[210..215].sum(reading => reading.energy_of(:bakery)) / 1000
+  for name in ["bakery", "barn"] {
+    expect tab.attribute(css(".chart.for-{name} svg"), "viewBox") == "300 {-top} 840 {top}"
+  }
+
   var totals = List<Text>(), peaks = List<Text>()
   for building in Building.all {
     chart = ".chart.for-{building.name}"

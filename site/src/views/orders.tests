@@ -19,6 +19,17 @@ test "an order states its hours, and a click on it holds the sun in their middle
   expect tab.texts(css("time")) == ["12:00"]
 }
 
+test "the sundial marks an order's hours under the place where the slider reaches them" {
+  tab = open_tab("/")
+  (slider, mark) = (tab.bounding_box("Time of day"), tab.bounding_box(css(".sundial .for-bakery")))
+  for (x, time) in [(mark.x, "11:00"), (mark.x + mark.width, "13:00")] {
+    tab.point_at("Time of day", x - slider.x, slider.height / 2.0)
+    tab.pointer_down()
+    tab.pointer_up()
+    expect tab.texts(css("time")) == [time]
+  }
+}
+
 test "each order fills during its own hours, whether the day is watched or skipped" {
   set_time_limit(2m)
   readings = whole_day(:monday, solution(:monday)).readings

@@ -83,3 +83,10 @@ test "smoke is painted over a roof that has been scorched" {
   expect tab.is_visible("Inn: smoke at 09:00")
   expect color_at(tab, 62.0, 9.0).b < clear_air - 30
 }
+
+test "the bathhouse's sign is under its green dome" {
+  tab = open_tab("/")
+  (town, sign) = (tab.bounding_box(css("#town")), tab.bounding_box(css(".signs .for-bathhouse")))
+  expect (sign.x + sign.width / 2.0 - town.x).is_near(on_canvas(tab, 95.0, 0.0).0, 1.0)
+  expect color_at(tab, 95.0, 6.5).g > color_at(tab, 95.0, 6.5).r + 40
+}
