@@ -14,7 +14,7 @@ pub var shows_report = false
 pub live is_running = @day is some(day) and not day.is_over()
 
 pub fn start(rig: Rig) { @day = Day(rig) }
-pub fn forget() { @day = none }
+pub fn forget() { (@day, @shows_report) = (none, false) }
 pub fn skip_to_evening() { run_until(sunset) }
 pub fn open_report() { @shows_report = true }
 pub fn close_report() { @shows_report = false }

@@ -24,13 +24,7 @@ pub view Evening(day: Day) {
         "Back to the lenses"
       </button>
       if day.is_won() and @weekday.next() is some(tomorrow) {
-        <button
-          class="primary"
-          on.click={
-            daytime.close_report()
-            workshop.open(tomorrow)
-          }
-        >
+        <button class="primary" on.click={workshop.open(tomorrow)}>
           "On to {tomorrow.label}"
         </button>
       }

@@ -35,5 +35,5 @@ li button:enabled:hover { background: #fff1; }
 details p { margin-top: 0.3rem; }
 
 .run { display: flex; gap: 0.5rem; margin-top: auto; }
-.run button { min-height: 2.9rem; font-size: 1rem; }
+.run button { min-width: 5rem; min-height: 2.9rem; font-size: 1rem; }
 .run .primary { flex: 1; font-weight: 700; }

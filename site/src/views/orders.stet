@@ -83,13 +83,13 @@ view Thatch() {
   </div>
 }
 
-// The main button stays in place from one job to the next, so that it keeps the focus.
+// Both buttons keep their places, so that a double click on Stop doesn't start the day again.
 view RunButtons() {
   <div class="run">
     if daytime.is_running {
       <button on.click={daytime.forget()}>"Stop"</button>
-    } else if daytime.day is not none {
-      <button on.click={daytime.open_report()}>"Report"</button>
+    } else {
+      <button disabled={daytime.day is none} on.click={daytime.open_report()}>"Report"</button>
     }
     <button
       class="primary"

@@ -85,3 +85,10 @@ test "the bare sun spoils the cream, and each gauge ends on the right side of it
     expect (fill.x + fill.width > mark.x) == is_past_mark
   }
 }
+
+test "a double click on Stop leaves the day stopped" {
+  tab = open_tab("/")
+  tab.click("Run the day")
+  tab.double_click("Stop")
+  expect tab.is_visible("Run the day") and tab.is_disabled("Report")
+}
