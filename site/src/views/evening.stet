@@ -24,9 +24,7 @@ pub view Evening(day: Day) {
         "Back to the lenses"
       </button>
       if day.is_won() and @weekday.next() is some(tomorrow) {
-        <button class="primary" on.click={workshop.open(tomorrow)}>
-          "On to {tomorrow.label}"
-        </button>
+        <button class="primary" on.click={workshop.open(tomorrow)}>"On to {tomorrow.label}"</button>
       }
     </header>
     if day.is_won() and diary.progress.is_week_won() {
