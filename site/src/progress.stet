@@ -32,6 +32,13 @@ fn first_rig(weekday: Weekday) -> Rig {
 }
 
 pub fn Progress.keep(edit self, rig: Rig) {
+  // It replaces that day's rig, and no other day's.
+  claim every weekday: Weekday {
+    @rig_for(weekday) == if weekday == rig.weekday { rig } else { (old self).rig_for(weekday) }
+  }
+
+  claim identical(self, Progress { ..old self, rigs: @rigs })
+
   @rigs.retain(other => other.weekday != rig.weekday)
   @rigs.push(rig)
 }
@@ -41,6 +48,8 @@ pub fn Progress.record(edit self, day: Day) {
   claim every weekday: Weekday {
     @won.has(weekday) == ((old @won).has(weekday) or (weekday == day.rig.weekday and day.is_won()))
   }
+
+  claim identical(self, Progress { ..old self, won: @won })
 
   if day.is_won() and not @won.has(day.rig.weekday) { @won.push(day.rig.weekday) }
 }

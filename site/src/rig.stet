@@ -20,7 +20,11 @@ fn are_apart(one: Mount, other: Mount) -> Bool {
   across * across + up * up >= room * room
 }
 
-pub fn Rig.new(weekday: Weekday) -> Rig { Rig { weekday, mounts: [] } }
+pub fn Rig.new(weekday: Weekday) -> Rig {
+  claim result.weekday == weekday and result.mounts.is_empty()
+
+  Rig { weekday, mounts: [] }
+}
 
 pub fn Rig.mount_of(self, lens: Lens) -> Mount? { @mounts.first_where(mount => mount.lens == lens) }
 
@@ -38,6 +42,7 @@ pub fn Rig.put(edit self, wanted: Mount) -> Bool {
   claim result == (@weekday.drawer().has(wanted.lens) and has_room)
   claim if result { @mounts.has(wanted) } else { identical(self, old self) }
   claim every i, other in old @mounts { other.lens == wanted.lens or @mounts.get(i) == other }
+  claim every mount in @mounts { mount == wanted or (old @mounts).has(mount) }
   claim @weekday == old @weekday
 
   if not @weekday.drawer().has(wanted.lens) or @obstacle(wanted) is not none { return false }
@@ -53,11 +58,21 @@ pub fn Rig.put(edit self, wanted: Mount) -> Bool {
 pub fn Rig.take_down(edit self, lens: Lens) {
   claim every mount in @mounts { mount.lens != lens }
 
+  // The other lenses stay just as they were.
+  claim @mounts == (old @mounts).filter(mount => mount.lens != lens)
+  claim @weekday == old @weekday
+
   if @mounts.find_where(mount => mount.lens == lens) is some(index) { _ = @mounts.remove(index) }
 }
 
 // The same mount at the nearest spot that has room for it, if there's any.
 pub fn Rig.nearest_room(self, wanted: Mount) -> Mount? {
+  claim if @obstacle(wanted) is none { result == wanted }
+  claim if result is some(found) {
+    @obstacle(found) is none
+      and found == Mount { ..wanted, place: found.place, height: found.height }
+  }
+
   if @obstacle(wanted) is none { return wanted }
 
   var free = List<Mount>()
