@@ -38,6 +38,19 @@ pub fn Reading.thatch_heat(self, building: Building) -> Sparks { @thatch[@hottes
 
 // The meter of thatch that a ray landed on, if it did.
 pub fn thatch_under(landing: Landing) -> Int? {
+  claim (result is not none) == (landing.surface is :roof(under) and under.roof == :thatch)
+
+  // It's a meter of that same roof, even if rounding has put the point just past its eave.
+  claim if result is some(meter) and landing.surface is :roof(under) {
+    under.east <= meter < under.west()
+  }
+
+  claim if result is some(meter) and landing.surface is :roof(under) {
+    if F64(under.east) <= landing.point.x < F64(under.west()) {
+      F64(meter) == landing.point.x.floor()
+    }
+  }
+
   :roof(building) = landing.surface else return none
   if building.roof != :thatch { return none }
   landing.point.x.floor().to_int_clamped(building.east, building.west() - 1)
@@ -51,6 +64,10 @@ spec fn energy_for(building: Building, landing: Landing) -> Int {
   }
 }
 
+spec fn heat_for(meter: Int, landing: Landing) -> Int {
+  if thatch_under(landing) == meter { landing.energy } else { 0 }
+}
+
 // Shines the rays on the scene for one tick, which follows the reading `before`.
 pub fn shine(scene: Scene, rays: [Ray], minute: Int, before: Reading) -> Reading {
   claim result.minute == minute
@@ -61,6 +78,12 @@ pub fn shine(scene: Scene, rays: [Ray], minute: Int, before: Reading) -> Reading
   // Each building gets all that lands on it, and nothing else.
   claim every building: Building {
     result.energy_of(building) == rays.sum(ray => energy_for(building, scene.trace(ray).landing))
+  }
+
+  // Each meter of thatch loses a sixth of its heat, and gains all that lands on it.
+  claim every meter in 0..town_width {
+    kept = before.thatch[meter] - before.thatch[meter] / 6
+    result.thatch[meter] == kept + rays.sum(ray => heat_for(meter, scene.trace(ray).landing))
   }
 
   var energy: List<Sparks> = List.filled(building_count, 0)
