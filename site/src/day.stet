@@ -2,9 +2,10 @@
 import ./heat { Reading, one_sun_of_heat }
 import ./lens { Mount }
 import ./light { Scene }
+import ./order { Order, energy_in_hours }
 import ./rig { Rig }
-import ./sun { Minute, sunrise, sunset, tick }
-import ./town { Building }
+import ./sun { Minute, sparks_per_warmth, sunrise, sunset, tick }
+import ./town { Building, town_width }
 
 pub const ticks_in_day = (sunset - sunrise) / tick
 
@@ -13,17 +14,40 @@ pub type Day { pub readonly rig: Rig, pub readonly readings: List<Reading> }
   // No tick is skipped, or counted twice.
   claim @readings.size <= ticks_in_day
   claim every i, reading in @readings { reading.minute == sunrise + i * tick }
+  // Each reading is what its sun did through this rig, to the town as the tick before left it.
+  claim every i, reading in @readings {
+    follows(reading, @rig, if i == 0 { cold_dawn() } else { @readings[i - 1] })
+  }
+  // Nothing moves, and what has happened stays as it was.
+  claim every method {
+    identical(@rig, old @rig)
+      and (every i, reading in old @readings { @readings.get(i) == reading })
+  }
 
-pub fn Day.new(take rig: Rig) -> Day { Day { rig, readings: [] } }
+spec fn cold_dawn() -> Reading {
+  Reading { minute: sunrise - tick, thatch: List.filled(town_width, 0) }
+}
+
+// This also says that each call returns, since a proof knows nothing of one that doesn't.
+spec fn follows(reading: Reading, rig: Rig, before: Reading) -> Bool {
+  minute = reading.minute
+  Scene(rig.mounts) returns _
+    and sun.rays_in_tick(minute) returns _
+    and heat.shine(Scene(rig.mounts), sun.rays_in_tick(minute), minute, before) returns _
+    and reading == heat.shine(Scene(rig.mounts), sun.rays_in_tick(minute), minute, before)
+}
+
+pub fn Day.new(take rig: Rig) -> Day {
+  claim result.rig == rig and result.readings.is_empty()
+
+  Day { rig, readings: [] }
+}
 
 pub fn Day.minute(self) -> Minute { sunrise + @readings.size * tick }
 pub fn Day.is_over(self) -> Bool { @readings.size == ticks_in_day }
 
 // Lets one tick pass, unless the sun has set.
 pub fn Day.advance(edit self) {
-  // Nothing moves, and what has happened stays as it was.
-  claim identical(@rig, old @rig)
-  claim every i, reading in old @readings { @readings.get(i) == reading }
   claim @readings.size == min(old @readings.size + 1, ticks_in_day)
 
   // Wherever the lenses are, the town gets no more than the sun sent.
@@ -37,7 +61,12 @@ pub fn Day.advance(edit self) {
 }
 
 pub fn Day.run_until(edit self, minute: Minute) {
-  claim identical(@rig, old @rig)
+  // It stops at the first tick that begins at this minute or later.
+  claim if old @minute() >= minute {
+    @minute() == old @minute()
+  } else {
+    minute <= @minute() < minute + tick
+  }
 
   while @minute() < minute { @advance() }
 }
@@ -105,4 +134,42 @@ pub fn Day.is_won(self) -> Bool {
   @is_over()
     and @rig.weekday.orders().all(order => order.verdict(@readings) == :met)
     and Building.all.all(building => @first_smoky_tick(building) is none)
+}
+
+// What the sun sends in the tick that begins at this minute, if that's within the order's hours.
+spec fn sent_in_hours(order: Order, minute: Int) -> Int {
+  if minute < order.from or minute + tick > order.until { return 0 }
+  sun.rays_in_tick(minute).sum(ray => ray.energy)
+}
+
+// The part of that which ends on the order's building, under this rig.
+spec fn landed_in_hours(order: Order, rig: Rig, minute: Int) -> Int {
+  if minute < order.from or minute + tick > order.until { return 0 }
+  scene = Scene(rig.mounts)
+  sun.rays_in_tick(minute).sum(ray => heat.energy_for(order.building, scene.trace(ray).landing))
+}
+
+// This joins the claims above, from the sun's rays to an order's tally.
+pub proof fn orders_count_only_sunlight(day: Day, order: Order) {
+  spec tally = order.delivered(day.readings)
+  claim tally
+    == day.readings.sum(it => landed_in_hours(order, day.rig, it.minute)) / sparks_per_warmth
+
+  // No rig, however clever, is credited with more than the sun sent during the order's hours.
+  claim tally * sparks_per_warmth <= day.readings.sum(it => sent_in_hours(order, it.minute))
+
+  prove every reading in day.readings {
+    energy_in_hours(order, reading) == landed_in_hours(order, day.rig, reading.minute)
+  }
+
+  prove every reading in day.readings {
+    energy_in_hours(order, reading) <= sent_in_hours(order, reading.minute)
+  }
+
+  sum_same(
+    day.readings,
+    it => energy_in_hours(order, it),
+    it => landed_in_hours(order, day.rig, it.minute),
+  )
+  sum_le(day.readings, it => energy_in_hours(order, it), it => sent_in_hours(order, it.minute))
 }

@@ -22,6 +22,16 @@ test "a day isn't won until sunset, and then it stops" {
   expect day.is_won() and day.minute() == sunset
 }
 
+test "a day that's run in fits and starts is the same as one that's run at once" {
+  var day = Day(rig_of(:monday, scorcher()))
+  for (minute, reached) in [(300, 300), (401, 402), (350, 402), (720, 720), (1139, 1140)] {
+    day.run_until(minute)
+    expect day.minute() == reached
+  }
+
+  expect day.readings == whole_day(:monday, scorcher()).readings
+}
+
 test "smoke loses a day on which every order was met" {
   day = whole_day(:monday, scorcher())
   expect Weekday.monday.orders().all(order => order.verdict(day.readings) == :met)

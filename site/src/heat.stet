@@ -56,7 +56,7 @@ pub fn thatch_under(landing: Landing) -> Int? {
   landing.point.x.floor().to_int_clamped(building.east, building.west() - 1)
 }
 
-spec fn energy_for(building: Building, landing: Landing) -> Int {
+pub spec fn energy_for(building: Building, landing: Landing) -> Int {
   if landing.surface == :roof(building) or landing.surface == :wall(building) {
     landing.energy
   } else {

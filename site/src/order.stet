@@ -26,7 +26,7 @@ pub fn Order.wanted(self) -> Text {
 }
 
 // The energy that a reading gave the order's building, if its whole tick was within the hours.
-spec fn energy_in_hours(order: Order, reading: Reading) -> Int {
+pub spec fn energy_in_hours(order: Order, reading: Reading) -> Int {
   is_within = order.from <= reading.minute and reading.minute + tick <= order.until
   if is_within { reading.energy[Int(order.building)] } else { 0 }
 }
