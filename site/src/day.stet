@@ -73,6 +73,12 @@ pub fn Day.run_until(edit self, minute: Minute) {
 
 // The reading for the tick that this minute is in, or the latest one if that's still to come.
 pub fn Day.reading_at(self, minute: Minute) -> read Reading? {
+  claim if minute < @minute() {
+    result is some(reading) and reading.minute <= minute < reading.minute + tick
+  } else {
+    result == @readings.last()
+  }
+
   @readings.get(min((minute - sunrise) / tick, @readings.size - 1))
 }
 
@@ -103,12 +109,28 @@ pub fn Day.smoke_from(self, building: Building) -> Smoke? {
     smoke.building == building and smoke.minute == sunrise + first * tick
   }
 
+  // It comes from that roof's hottest meter, which had reached the smoke point.
+  claim if result is some(smoke) and @first_smoky_tick(building) is some(first) {
+    thatch = @readings[first].thatch
+    building.east <= smoke.meter < building.west()
+      and thatch[smoke.meter] >= @smoking_heat()
+      and (every meter in building.east..building.west() { thatch[meter] <= thatch[smoke.meter] })
+  }
+
   reading = @readings[try @first_smoky_tick(building)]
   Smoke { building, minute: reading.minute, meter: reading.hottest_meter(building) }
 }
 
 // Every roof that has smoked so far, the earliest first.
 pub fn Day.smokes(self) -> List<Smoke> {
+  claim every smoke in result { @smoke_from(smoke.building) == smoke }
+  claim every building: Building {
+    if @smoke_from(building) is some(smoke) { result.has(smoke) }
+  }
+
+  claim result.size == Building.all.count(building => @smoke_from(building) is not none)
+  claim every i in 1..result.size { result[i - 1].minute <= result[i].minute }
+
   Building.all.filter_map(building => @smoke_from(building)).sorted_by(smoke => smoke.minute)
 }
 
