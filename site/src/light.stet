@@ -1,7 +1,7 @@
 // Follows a ray from the sun, through whatever glass it meets, to where it ends.
 import ./arc { Arc }
 import ./lens { Lens, Mount }
-import ./optics { Sparks }
+import ./optics { Normal, Sparks, is_reflection, is_refraction, is_too_slanted }
 import ./sun { Ray }
 import ./town { Building }
 import ./vector { Vector }
@@ -73,10 +73,25 @@ fn Scene.first_hit(self, ray: Ray) -> Hit {
   hit
 }
 
+// Whether a ray may turn from one heading to the other at a face of this lens. It goes between the
+// air and that lens's glass by Snell's law, and is mirrored only if it's too slanted to.
+spec fn is_lawful_turn(before: Vector, after: Vector, outward: Vector, lens: Lens) -> Bool {
+  (normal, from, into) = if before.dot(outward) < 0.0 {
+    (-outward, 1.0, lens.index)
+  } else {
+    (outward, lens.index, 1.0)
+  }
+
+  is_refraction(before, after, normal, from, into)
+    or (is_too_slanted(before, normal, from, into) and is_reflection(before, after, normal))
+}
+
 // The ray that goes on from a lens's face. What the face reflects of a ray that does get through is
 // too faint to follow, and is lost.
-fn cross_face(ray: Ray, point: Vector, outward: Vector, lens: Lens) -> Ray {
+fn cross_face(ray: Ray, point: Vector, outward: Normal, lens: Lens) -> Ray {
   claim result.energy <= ray.energy
+  claim identical(result.origin, point)
+  claim is_lawful_turn(ray.heading, result.heading, outward, lens)
 
   is_entering = ray.heading.dot(outward) < 0.0
   (normal, from, into) = if is_entering {

@@ -17,6 +17,12 @@ test "past the critical angle of 41.8 degrees, a ray is reflected back into the 
   expect reflect(Vector(0.8, 0.6), up) == Vector(0.8, -0.6)
 }
 
+test "rounding doesn't build up in a ray that's reflected again and again" {
+  var heading = Vector(0.8, 0.6)
+  for _ in 0..10_000 { heading = reflect(heading, up * (1.0 + 4e-13)) }
+  expect heading.length().is_near(1.0, 1e-12)
+}
+
 test "a surface reflects 4% of the light that meets it squarely, and more at a slant" {
   expect transmitted(1.0, 1.0, 1.0, 1.5) == 960
   expect transmitted(1.0, 1.0, 1.5, 1.0) == 960

@@ -1,5 +1,5 @@
 // The sun crosses the sky at a steady pace, and its rays are parallel.
-import ./optics { Sparks }
+import ./optics { Heading, Sparks }
 import ./vector { Vector }
 
 pub const sunrise = 5 * 60
@@ -24,7 +24,7 @@ pub const full_sun = sparks_per_warmth * tick
 const sky_center = Vector(60.0, 24.0)
 const sky_radius = 70
 
-pub data Ray { origin: Vector, heading: Vector, energy: Sparks }
+pub data Ray { origin: Vector, heading: Heading, energy: Sparks }
 
 // Degrees from straight overhead: -90 at sunrise, and 90 at sunset.
 pub fn angle_at(minute: F64) -> F64 { (minute - F64(noon)) * 180.0 / F64(sunset - sunrise) }

@@ -16,6 +16,19 @@ test "the sun on the horizon has two fifths of its strength" {
   expect rays_at(300.0)[0].energy * 5 == rays_at(720.0)[0].energy * 2
 }
 
+// The prover can't follow a sine, so this also tries the guard on a Heading with every sun there
+// is.
+test "at every minute, the rays are parallel, evenly spaced and no stronger than a full sun" {
+  for minute in sunrise..sunset {
+    rays = rays_in_tick(minute)
+    expect rays[0].heading.length().is_near(1.0, 1e-12) and 160 <= rays[0].energy <= 400
+    expect every i in 1..rays.size {
+      gap = rays[i].heading.cross(rays[i].origin - rays[i - 1].origin)
+      gap.is_near(0.2, 1e-9) and rays[i] == Ray { ..rays[0], origin: rays[i].origin }
+    }
+  }
+}
+
 test "the sunlight reaches a lens in the furthest corner of the sky" {
   corner = Vector(F64(each(first_place, last_place)), F64(highest))
   expect Lens.all.all(it => (corner - sky_center).length() + F64(it.swing()) < F64(sky_radius))

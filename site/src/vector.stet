@@ -20,5 +20,10 @@ pub fn Vector.cross(self, other: Vector) -> F64 { @x * other.y - @y * other.x }
 pub fn Vector.length(self) -> F64 { @dot(self).sqrt() }
 pub fn Vector.unit(self) -> Vector { self / @length() }
 
+// Whether the square of its length is within `slack` of 1.
+pub fn Vector.is_unit(self, slack: F64) -> Bool {
+  @x.abs() <= 1.001 and @y.abs() <= 1.001 and (@x * @x + @y * @y - 1.0).abs() <= slack
+}
+
 // A quarter turn counterclockwise.
 pub fn Vector.turned(self) -> Vector { Vector(-@y, @x) }
