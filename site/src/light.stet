@@ -1,9 +1,9 @@
 // Follows a ray from the sun, through whatever glass it meets, to where it ends.
 import ./arc { Arc }
 import ./lens { Lens, Mount }
-import ./optics { Normal, Sparks, is_reflection, is_refraction, is_too_slanted }
+import ./optics { Heading, Normal, Sparks, is_reflection, is_refraction, is_too_slanted }
 import ./sun { Ray }
-import ./town { Building }
+import ./town { Building, building_count }
 import ./vector { Vector }
 
 // A ray that's still bouncing about inside a lens after this many legs is absorbed there.
@@ -28,7 +28,24 @@ data Side { arc: Arc, surface: Surface }
 // Everything that stands in the light's way.
 pub type Scene { solids: List<Solid> }
 
+spec fn Solid.is_glass_of(self, mount: Mount) -> Bool {
+  glass = mount.glass()
+  identical(@sides.map(side => (side.arc, side.surface)), [
+    (glass.front, Surface.face(mount.lens)),
+    (glass.back, Surface.face(mount.lens)),
+    (glass.east_rim, Surface.rim),
+    (glass.west_rim, Surface.rim),
+  ])
+}
+
 pub fn Scene.new(mounts: [Mount]) -> Scene {
+  // It has each mount's own glass, then each building, and nothing else.
+  claim result.solids.size == mounts.size + building_count
+  claim every i, mount in mounts { result.solids[i].is_glass_of(mount) }
+  claim every i, building in Building.all {
+    every side in result.solids[mounts.size + i].sides { side.surface.building() == building }
+  }
+
   Scene { solids: mounts.map(solid_lens) + Building.all.map(solid_building) }
 }
 
@@ -51,17 +68,38 @@ fn solid_building(building: Building) -> Solid {
 
 data Hit { distance: F64, surface: Surface, outward: Vector = Vector(0.0, 1.0) }
 
+fn Solid.is_missed_by(self, ray: Ray) -> Bool {
+  (ray.heading.cross(@center) - ray.heading.cross(ray.origin)).abs() > @radius
+}
+
+spec fn is_hit_on(side: Side, ray: Ray, hit: Hit) -> Bool {
+  hit.surface == side.surface
+    and identical(side.arc.distance_along(ray.origin, ray.heading), some(hit.distance))
+    and identical(hit.outward, side.arc.normal_at(ray.origin + ray.heading * hit.distance))
+}
+
 fn Scene.first_hit(self, ray: Ray) -> Hit {
+  // It's one of the scene's sides, with that side's own normal, unless it's the ground or the sky.
+  claim result.surface is :ground | :sky or any solid in @solids {
+    any side in solid.sides { is_hit_on(side, ray, result) }
+  }
+
+  // No side is met sooner, of any solid whose circle the ray's line crosses.
+  claim every solid in @solids {
+    solid.is_missed_by(ray) or every side in solid.sides {
+      if side.arc.distance_along(ray.origin, ray.heading) is some(distance) {
+        distance >= result.distance
+      }
+    }
+  }
+
   var hit = Hit { distance: horizon, surface: :sky }
   if ray.origin.y + ray.heading.y * horizon < 0.0 {
     hit = Hit { distance: -ray.origin.y / ray.heading.y, surface: :ground }
   }
 
   for solid in @solids {
-    if (ray.heading.cross(solid.center) - ray.heading.cross(ray.origin)).abs() > solid.radius {
-      continue
-    }
-
+    if solid.is_missed_by(ray) { continue }
     for side in solid.sides {
       distance = side.arc.distance_along(ray.origin, ray.heading) else continue
       if distance >= hit.distance { continue }
@@ -112,12 +150,27 @@ fn cross_face(ray: Ray, point: Vector, outward: Normal, lens: Lens) -> Ray {
 }
 
 // A straight stretch of a ray's path.
-pub data Leg { from: Vector, to: Vector, energy: Sparks }
+pub data Leg { from: Vector, heading: Heading, to: Vector, energy: Sparks }
 
 // Where a path ends, with how much energy, and the last lens that it met.
 pub data Landing { surface: Surface, point: Vector, energy: Sparks, lens: Lens? }
 
 pub data Trace { legs: List<Leg>, landing: Landing }
+
+spec fn Scene.hit_by(self, leg: Leg) -> Hit {
+  @first_hit(Ray { origin: leg.from, heading: leg.heading, energy: leg.energy })
+}
+
+spec fn Scene.is_straight(self, leg: Leg) -> Bool {
+  identical(leg.to, leg.from + leg.heading * @hit_by(leg).distance)
+}
+
+spec fn Scene.is_joined(self, leg: Leg, next: Leg) -> Bool {
+  hit = @hit_by(leg)
+  identical(next.from, leg.to)
+    and hit.surface is :face(lens)
+    and is_lawful_turn(leg.heading, next.heading, hit.outward, lens)
+}
 
 pub fn Scene.trace(self, sunbeam: Ray) -> Trace {
   // Lenses never add energy, either to what's drawn or to what's delivered.
@@ -128,12 +181,27 @@ pub fn Scene.trace(self, sunbeam: Ray) -> Trace {
   // Only glass takes any away.
   claim if result.landing.lens is none { result.landing.energy == sunbeam.energy }
 
+  // The path begins as the sunbeam, and each leg runs straight to the first thing in its way.
+  claim result.legs.first() is some(first)
+    and identical((first.from, first.heading), (sunbeam.origin, sunbeam.heading))
+  claim every leg in result.legs { @is_straight(leg) }
+
+  // It turns only at a face, and there by that face's slope and that lens's glass.
+  claim every i in 1..result.legs.size { @is_joined(result.legs[i - 1], result.legs[i]) }
+
+  // It lands where its last leg ends, which is a face only if it's trapped.
+  claim result.legs.last() is some(last)
+    and identical(result.landing.point, last.to)
+    and result.landing.surface == @hit_by(last).surface
+    and result.landing.energy == last.energy
+  claim if result.landing.surface is :face(_) { result.legs.size == most_legs }
+
   var ray = sunbeam, legs = List<Leg>()
   var last_lens: Lens? = none
   loop {
     hit = @first_hit(ray)
     point = ray.origin + ray.heading * hit.distance
-    legs.push(Leg { from: ray.origin, to: point, energy: ray.energy })
+    legs.push(Leg { from: ray.origin, heading: ray.heading, to: point, energy: ray.energy })
     if hit.surface is :face(lens) and legs.size < most_legs {
       ray = cross_face(ray, point, hit.outward, lens)
       last_lens = lens
