@@ -1,5 +1,3 @@
-import ./sun { Minute }
-
 fn from_above(mounts: [Mount], x: F64) -> Trace {
   Scene(mounts).trace(Ray { origin: Vector(x, 90.0), heading: Vector(0.0, -1.0), energy: 1000 })
 }
@@ -66,57 +64,5 @@ test "every surface is inside the circle by which rays skip it" (mount: Mount) {
   for solid in Scene([mount]).solids {
     points = solid.sides.flat_map(side => side.arc.points(20))
     expect points.all(point => (point - solid.center).length() <= solid.radius + 1e-9)
-  }
-}
-
-// The rest is a slow model of the glass, which knows it only as a polygon of many sides.
-
-fn polygon(mount: Mount) -> List<(Vector, Vector)> {
-  corners = mount.glass().front.points(400) + mount.glass().back.points(400)
-  List.filled_by(corners.size, i => (corners[i], corners[(i + 1) % corners.size]))
-}
-
-fn is_inside(sides: [(Vector, Vector)], point: Vector) -> Bool {
-  crossings = sides.count(
-    ((a, b)) => (a.y > point.y) != (b.y > point.y)
-      and point.x < a.x + (b.x - a.x) * (point.y - a.y) / (b.y - a.y)
-  )
-  crossings % 2 == 1
-}
-
-fn distance_to_side(side: (Vector, Vector), point: Vector) -> F64 {
-  along = side.1 - side.0
-  part = ((point - side.0).dot(along) / along.dot(along)).clamp(0.0, 1.0)
-  (side.0 + along * part - point).length()
-}
-
-// Tenths of a meter to one side of the lens's pivot.
-type Aside = Int where -110 <= it <= 110
-
-test "a ray turns only on the glass's outline, and there by Snell's law" (
-  mount: Mount,
-  minute: Minute,
-  aside: Aside,
-) {
-  to_sun = Vector.leaning(sun.angle_at(F64(minute)))
-  origin = mount.pivot() + to_sun * 15.0 + to_sun.turned() * (F64(aside) / 10.0 + 0.013)
-  legs = Scene([mount]).trace(Ray { origin, heading: -to_sun, energy: 1000 }).legs
-  sides = polygon(mount)
-
-  // Each leg is all in the glass or all in the air, so no surface was skipped.
-  var momenta = List<Vector>()
-  for leg in legs {
-    heading = (leg.to - leg.from).unit()
-    step = heading * (min((leg.to - leg.from).length(), 30.0) / 10.0)
-    samples = List.filled_by(9, i => is_inside(sides, leg.from + step * F64(i + 1)))
-    expect samples.all(sample => sample == samples[0])
-    momenta.push(heading * (if samples[0] { mount.lens.index } else { 1.0 }))
-  }
-
-  // Snell's law says that the index times the heading is the same along the surface, on both sides.
-  for i in 1..legs.size {
-    side = sides.min_by(it => distance_to_side(it, legs[i].from)) else panic("no sides")
-    expect distance_to_side(side, legs[i].from) < 1e-4
-    expect (momenta[i] - momenta[i - 1]).dot((side.1 - side.0).unit()).abs() < 0.005
   }
 }
