@@ -44,6 +44,11 @@ fn Arc.spans(self, point: Vector) -> Bool {
   (point - @middle).length() <= (@to - @middle).length() + 1e-9
 }
 
+// Whether a point of the arc is within a hair of either end.
+pub fn Arc.ends_at(self, point: Vector) -> Bool {
+  (point - @middle).length() > (@to - @middle).length() - 10.0 * least_distance
+}
+
 // Points along the arc, in order, for drawing it.
 pub fn Arc.points(self, steps: Int) -> List<Vector> {
   require steps > 0

@@ -25,6 +25,14 @@ pub fn Surface.building(self) -> Building? {
 data Solid { center: Vector, radius: F64, sides: List<Side> }
 data Side { arc: Arc, surface: Surface }
 
+// A lens's corners are brass. Otherwise a ray that came at a corner from beside the rim would meet
+// the face from behind, and be bent as if it were leaving glass that it had never entered.
+fn Side.surface_at(self, point: Vector) -> Surface {
+  claim result == @surface or (result == :rim and @surface is :face(_) and @arc.ends_at(point))
+
+  if @surface is :face(_) and @arc.ends_at(point) { :rim } else { @surface }
+}
+
 // Everything that stands in the light's way.
 pub type Scene { solids: List<Solid> }
 
@@ -73,9 +81,10 @@ fn Solid.is_missed_by(self, ray: Ray) -> Bool {
 }
 
 spec fn is_hit_on(side: Side, ray: Ray, hit: Hit) -> Bool {
-  hit.surface == side.surface
+  point = ray.origin + ray.heading * hit.distance
+  hit.surface == side.surface_at(point)
     and identical(side.arc.distance_along(ray.origin, ray.heading), some(hit.distance))
-    and identical(hit.outward, side.arc.normal_at(ray.origin + ray.heading * hit.distance))
+    and identical(hit.outward, side.arc.normal_at(point))
 }
 
 fn Scene.first_hit(self, ray: Ray) -> Hit {
@@ -103,8 +112,8 @@ fn Scene.first_hit(self, ray: Ray) -> Hit {
     for side in solid.sides {
       distance = side.arc.distance_along(ray.origin, ray.heading) else continue
       if distance >= hit.distance { continue }
-      outward = side.arc.normal_at(ray.origin + ray.heading * distance)
-      hit = Hit { distance, surface: side.surface, outward }
+      point = ray.origin + ray.heading * distance
+      hit = Hit { distance, surface: side.surface_at(point), outward: side.arc.normal_at(point) }
     }
   }
 

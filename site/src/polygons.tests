@@ -16,7 +16,9 @@ data Polygon { edges: List<Edge>, lens: Lens? }
 
 fn edges_of(arcs: [Arc], surface: Surface) -> List<Edge> {
   arcs.flat_map(arc => {
-    corners = arc.points(if arc.curvature == 0.0 { 1 } else { 400 })
+    // The ends are the arc's own, so that rounding leaves no crack between one arc and the next.
+    steps = if arc.curvature == 0.0 { 1 } else { 400 }
+    corners = [arc.from] + arc.points(steps)[1..steps] + [arc.to]
     List.filled_by(corners.size - 1, i => Edge { from: corners[i], to: corners[i + 1], surface })
   })
 }
@@ -172,4 +174,22 @@ test "so it does all day through the whole drawer, where some is mirrored or mee
   for minute in sunrise..sunset by 31 { paths.append(check_sunlight(solution(:saturday), minute)) }
   expect paths.any(turns => turns.has(:mirrored))
   expect paths.any(turns => turns.has(:through(:west_moon)) and turns.has(:through(:left_reader)))
+}
+
+test "a sunbeam that falls exactly on a lens's corner isn't bent by glass that it never entered" {
+  // In the tick from 11:59 the rays are upright, and two of them fall on this lens's top corners.
+  mounts = [Mount { lens: :left_reader, place: 85, height: 30, tilt: 90, curve: -55 }]
+  rays = sun.rays_in_tick(719).filter(ray => (ray.origin.x - 85.0).abs().is_near(1.9, 1e-9))
+  paths = rays.map(ray => Scene(mounts).trace(ray))
+  expect paths.map(path => path.landing.surface) == [:rim, :rim]
+  expect paths.all(path => check_path(polygons_of(mounts), path).is_empty())
+}
+
+test "a ray that's aimed at a corner takes a lawful path" (mount: Mount, minute: Minute) {
+  (glass, polygons) = (mount.glass(), polygons_of([mount]))
+  to_sun = Vector.leaning(sun.angle_at(F64(minute)))
+  for corner in [glass.front.from, glass.front.to, glass.back.from, glass.back.to] {
+    ray = Ray { origin: corner + to_sun * 30.0, heading: -to_sun, energy: 1000 }
+    _ = check_path(polygons, Scene([mount]).trace(ray))
+  }
 }
