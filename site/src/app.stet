@@ -5,6 +5,7 @@ import widgets/tooltips
 import ./daytime
 import ./diary
 import ./keys
+import ./progress { Progress }
 import ./views/bench { Bench }
 import ./views/evening { Evening }
 import ./views/help { Help }
@@ -13,6 +14,10 @@ import ./views/stage { Stage }
 import ./views/sundial { Sundial }
 import ./week { Weekday }
 import ./workshop
+
+// No handler, action or task can change a saved rig but by `save`, which a running day rules out.
+claim never uses Progress.keep except [diary.save]
+claim never uses Storage.set except [diary.save, diary.record, diary.turn_to]
 
 view Page() {
   <div class="game dark" on.keydown={keys.press(event, keys.anywhere)}>

@@ -54,8 +54,27 @@ test "a lens that's moved in another tab doesn't change a day that's running" {
   other = open_tab("/")
   tab.click("Run the day")
   other.click("Put away")
+  expect tab.name_of(css("#town")).ends_with("under 2 lenses")
   tab.click("Skip to evening")
   expect tab.is_visible("Everyone warm, and nothing scorched")
+}
+
+test "two tabs that work on different days keep each other's rigs and wins" {
+  set_time_limit(2m)
+  tab = open_with([rig_of(:monday, solution(:monday))])
+  other = open_tab("/")
+  other.click("Tue")
+  tab.click("Run the day")
+  set_up(other, [mount(:left_reader, 90, 25, -5, -30)])
+  tab.click("Skip to evening")
+  other.type("Curve", "10")
+  tab.click("Back to the lenses")
+  tab.type("Curve", "20")
+
+  tab.reload()
+  expect sliders(tab) == "90 25 -5 10" and tab.count(css(".won-mark")) == 1
+  tab.click(css("button", showing: "Mon"))
+  expect sliders(tab) == "55 24 -64 20"
 }
 
 test "a saved rig is refused if it mounts one lens twice" {

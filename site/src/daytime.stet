@@ -13,7 +13,12 @@ pub var shows_report = false
 
 pub live is_running = @day is some(day) and not day.is_over()
 
-pub fn start(rig: Rig) { @day = Day(rig) }
+pub fn start(rig: Rig) {
+  claim @day is some(day) and day.rig == rig and day.minute() == sunrise
+
+  @day = Day(rig)
+}
+
 pub fn forget() { (@day, @shows_report) = (none, false) }
 pub fn skip_to_evening() { run_until(sunset) }
 pub fn open_report() { @shows_report = true }

@@ -2,6 +2,7 @@
 import storage
 import extra/undo { History }
 import ./day { Day }
+import ./daytime
 import ./progress { Progress }
 import ./rig { Rig }
 import ./week { Weekday }
@@ -30,7 +31,12 @@ pub fn turn_to(weekday: Weekday) {
 
 pub fn record(day: Day) { @slot.change(it => it.record(day)) }
 
+// A rig may change only if no day has been started, or its sun has set.
+spec fn is_idle(day: Day?) -> Bool { day?.is_over() else true }
+
 pub fn change_rig(control: Text?, change: fn(edit Rig)) {
+  proved require is_idle(daytime.day)
+
   var changed = copy @rig
   change(edit changed)
   if changed == @rig { return }
@@ -39,16 +45,22 @@ pub fn change_rig(control: Text?, change: fn(edit Rig)) {
 }
 
 pub fn undo() {
+  proved require is_idle(daytime.day)
+
   var earlier = copy @rig
   if @history.undo(edit earlier) { save(earlier, none) }
 }
 
 pub fn redo() {
+  proved require is_idle(daytime.day)
+
   var later = copy @rig
   if @history.redo(edit later) { save(later, none) }
 }
 
 fn save(changed: Rig, control: Text?) {
+  proved require is_idle(daytime.day)
+
   @last_control = control
   @slot.change(it => it.keep(changed))
 }

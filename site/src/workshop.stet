@@ -22,6 +22,10 @@ pub live rig = with_drag(diary.rig, @drag)
 pub live is_dragging = @drag is not none
 pub live selected_mount = @rig.mounts.first_where(mount => mount.lens == @selected)
 
+// No lens is in hand while a day runs, and no day's results are shown under another day's orders.
+tested claim if daytime.is_running { @drag is none }
+tested claim if daytime.day is some(day) { day.rig.weekday == diary.today }
+
 fn with_drag(take rig: Rig, drag: Drag?) -> Rig {
   if drag is some(held) { _ = rig.put(held.mount) }
   rig
