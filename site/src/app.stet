@@ -15,7 +15,7 @@ import ./views/sundial { Sundial }
 import ./week { Weekday }
 import ./workshop
 
-// No handler, action or task can change a saved rig but by `save`, which a running day rules out.
+// Every handler, action and task has to keep a rig by `save`, which a running day rules out.
 claim never uses Progress.keep except [diary.save]
 claim never uses Storage.set except [diary.save, diary.record, diary.turn_to]
 

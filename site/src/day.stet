@@ -1,7 +1,7 @@
 // One run of the sun over a rig, from sunrise to sunset.
 import ./heat { Reading, one_sun_of_heat }
-import ./lens { Mount }
-import ./light { Scene }
+import ./lens { Lens, Mount }
+import ./light { Landing, Scene }
 import ./order { Order, energy_in_hours }
 import ./rig { Rig }
 import ./sun { Minute, sparks_per_warmth, sunrise, sunset, tick }
@@ -134,13 +134,26 @@ pub fn Day.smokes(self) -> List<Smoke> {
   Building.all.filter_map(building => @smoke_from(building)).sorted_by(smoke => smoke.minute)
 }
 
+// The light that came to a meter of thatch straight from this lens.
+fn light_from(lens: Lens, meter: Int, landings: [Landing]) -> Int {
+  claim result == landings.sum(it => if it.lens == lens { heat.heat_for(meter, it) } else { 0 })
+
+  landings.filter(it => it.lens == lens and heat.thatch_under(it) == meter).sum(it => it.energy)
+}
+
 // The lens that was sending the most light to the spot when it began to smoke.
 pub fn Day.culprit(self, smoke: Smoke) -> Mount? {
+  spec landed = sun.rays_in_tick(smoke.minute).map(ray => Scene(@rig.mounts).trace(ray).landing)
+  claim if result is some(blamed) { @rig.mounts.has(blamed) } else { @rig.mounts.is_empty() }
+  claim if result is some(blamed) {
+    every other in @rig.mounts {
+      light_from(other.lens, smoke.meter, landed) <= light_from(blamed.lens, smoke.meter, landed)
+    }
+  }
+
   scene = Scene(@rig.mounts)
-  landings = sun.rays_in_tick(smoke.minute)
-    .map(ray => scene.trace(ray).landing)
-    .filter(landing => heat.thatch_under(landing) == smoke.meter)
-  @rig.mounts.max_by(mount => landings.filter(it => it.lens == mount.lens).sum(it => it.energy))
+  landings = sun.rays_in_tick(smoke.minute).map(ray => scene.trace(ray).landing)
+  @rig.mounts.max_by(mount => light_from(mount.lens, smoke.meter, landings))
 }
 
 pub fn Day.is_won(self) -> Bool {

@@ -18,3 +18,10 @@ test "a glare is risky by that day's smoke point" {
   expect at(:monday, mounts, noon)[Int(Building.inn)] is :glare(40..=69, false)
   expect at(:friday, mounts, noon)[Int(Building.inn)] is :glare(40..=69, true)
 }
+
+test "a glare is risky from exactly the smoke point" {
+  (heat, expected) = each((7999, Glance.glare(39, false)), (8000, Glance.glare(40, true)))
+  var reading = Reading { minute: noon }
+  reading.thatch[Building.inn.east] = heat
+  expect of_building(:friday, reading, :inn) == expected
+}

@@ -64,7 +64,7 @@ pub spec fn energy_for(building: Building, landing: Landing) -> Int {
   }
 }
 
-spec fn heat_for(meter: Int, landing: Landing) -> Int {
+pub spec fn heat_for(meter: Int, landing: Landing) -> Int {
   if thatch_under(landing) == meter { landing.energy } else { 0 }
 }
 

@@ -203,7 +203,7 @@ pub fn Scene.trace(self, sunbeam: Ray) -> Trace {
     and identical(result.landing.point, last.to)
     and result.landing.surface == @hit_by(last).surface
     and result.landing.energy == last.energy
-  claim if result.landing.surface is :face(_) { result.legs.size == most_legs }
+  claim if result.landing.surface is :face(_) { result.legs.size == 24 }
 
   var ray = sunbeam, legs = List<Leg>()
   var last_lens: Lens? = none

@@ -54,4 +54,8 @@ pub fn Progress.record(edit self, day: Day) {
   if day.is_won() and not @won.has(day.rig.weekday) { @won.push(day.rig.weekday) }
 }
 
-pub fn Progress.is_week_won(self) -> Bool { Weekday.all.all(weekday => @won.has(weekday)) }
+pub fn Progress.is_week_won(self) -> Bool {
+  claim result == every weekday: Weekday { @won.has(weekday) }
+
+  Weekday.all.all(weekday => @won.has(weekday))
+}

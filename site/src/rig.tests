@@ -44,3 +44,10 @@ test "a lens can always be put where there's said to be room" (mounts: List<Moun
     if rig.nearest_room(wanted) is some(mount) { expect rig.put(mount) }
   }
 }
+
+test "a second lens is refused just if it could swing into the first" (one: Mount, other: Mount) {
+  var rig = Rig(:saturday)
+  gap = (one.pivot() - other.pivot()).length() - F64(one.lens.swing()) - F64(other.lens.swing())
+  expect rig.put(one)
+  expect rig.put(other) == (one.lens == other.lens or gap >= 0.0)
+}

@@ -16,6 +16,10 @@ test "the sun on the horizon has two fifths of its strength" {
   expect rays_at(300.0)[0].energy * 5 == rays_at(720.0)[0].energy * 2
 }
 
+test "thirty degrees up, the sun has 0.4 + 0.6 sqrt(0.5) of its strength" {
+  expect rays_at(440.0)[0].energy == 330
+}
+
 // The prover can't follow a sine, so this also tries the guard on a Heading with every sun there
 // is.
 test "at every minute, the rays are parallel, evenly spaced and no stronger than a full sun" {
@@ -32,6 +36,16 @@ test "at every minute, the rays are parallel, evenly spaced and no stronger than
 test "the sunlight reaches a lens in the furthest corner of the sky" {
   corner = Vector(F64(each(first_place, last_place)), F64(highest))
   expect Lens.all.all(it => (corner - sky_center).length() + F64(it.swing()) < F64(sky_radius))
+}
+
+test "all day, a ray sets out beyond each far corner of the town and its sky, and passes it" {
+  corner = each(Vector(0.0, 0.5), Vector(120.0, 0.5), Vector(-2.0, 52.0), Vector(122.0, 52.0))
+  for minute in sunrise..sunset by tick {
+    expect rays_in_tick(minute).any(ray => {
+      ray.heading.cross(corner - ray.origin).abs() < 0.101
+        and ray.heading.dot(corner - ray.origin) > 0.0
+    })
+  }
 }
 
 expect clock(365) == "06:05"
