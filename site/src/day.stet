@@ -193,14 +193,6 @@ pub proof fn orders_count_only_sunlight(day: Day, order: Order) {
   // No rig, however clever, is credited with more than the sun sent during the order's hours.
   claim tally * sparks_per_warmth <= day.readings.sum(it => sent_in_hours(order, it.minute))
 
-  prove every reading in day.readings {
-    energy_in_hours(order, reading) == landed_in_hours(order, day.rig, reading.minute)
-  }
-
-  prove every reading in day.readings {
-    energy_in_hours(order, reading) <= sent_in_hours(order, reading.minute)
-  }
-
   sum_same(
     day.readings,
     it => energy_in_hours(order, it),
