@@ -76,7 +76,7 @@ fn solid_building(building: Building) -> Solid {
 
 data Hit { distance: F64, surface: Surface, outward: Vector = Vector(0.0, 1.0) }
 
-fn Solid.is_missed_by(self, ray: Ray) -> Bool {
+spec fn Solid.is_missed_by(self, ray: Ray) -> Bool {
   (ray.heading.cross(@center) - ray.heading.cross(ray.origin)).abs() > @radius
 }
 
@@ -108,7 +108,10 @@ fn Scene.first_hit(self, ray: Ray) -> Hit {
   }
 
   for solid in @solids {
-    if solid.is_missed_by(ray) { continue }
+    if (ray.heading.cross(solid.center) - ray.heading.cross(ray.origin)).abs() > solid.radius {
+      continue
+    }
+
     for side in solid.sides {
       distance = side.arc.distance_along(ray.origin, ray.heading) else continue
       if distance >= hit.distance { continue }

@@ -38,13 +38,14 @@ pub fn minute_at(degrees: F64) -> Minute {
 // more air.
 pub fn rays_at(minute: F64) -> List<Ray> {
   to_sun = Vector.leaning(angle_at(minute))
+  heading: Heading = -to_sun
   strength = 0.4 + 0.6 * max(to_sun.y, 0.0).sqrt()
   energy = (strength * F64(full_sun / rays_per_meter)).round().to_int_clamped(0, full_sun)
   var rays = List<Ray>()
   for i in 0..2 * sky_radius * rays_per_meter {
     aside = F64(sky_radius) - (F64(i) + 0.5) / F64(rays_per_meter)
     origin = sky_center + to_sun * (1.5 * F64(sky_radius)) + to_sun.turned() * aside
-    if origin.y > 0.0 { rays.push(Ray { origin, heading: -to_sun, energy }) }
+    if origin.y > 0.0 { rays.push(Ray { origin, heading, energy }) }
   }
 
   rays
