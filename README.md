@@ -17,23 +17,40 @@ It's written in Stet, whose pages are experimental. This one has been tried only
 
 ## The rules, and how each is kept
 
-**Rays bend by the glass that they cross.** It's proved that the function which bends a ray at one surface obeys Snell's law to a millionth, given a heading and a normal of unit length, and turns a ray back only at the critical angle or past it. Finding the surface, its normal and the glass on each side is only tested: against the lensmaker's equation, a prism, a flat pane, and a slow polygon model of the glass on generated lenses.
+**Rays bend by the glass that they cross.**
+- Proved, of a ray's whole path: it runs straight to the nearest surface that's found in its way, and turns only at the face of a mounted lens. At every face it obeys Snell's law to a millionth, by that face's normal and that lens's own index. It's mirrored only at the critical angle or past it.
+- Checked at run time: that the sun's heading and each face's normal are of unit length. That a ray's heading then stays so is proved.
+- Only tested: the geometry. That's a lens's shape, where a ray meets an arc or the ground, which way the normal points there, the circles by which rays skip what they miss, and what counts as a corner. It's tried against the lensmaker's equation, a prism, a flat pane, and a slow polygon model of the town under generated rigs of up to six lenses.
 
-**Lenses never add energy.** It's proved that a ray's energy never rises along its path, that a building gets exactly the energy of the rays that end on it, and that in any tick the town gets no more than the sun sent. How strong the sun is, where a ray ends and how much each face takes are only tested.
+**Lenses never add energy.**
+- Proved: a ray's energy never rises along its path, a building gets exactly the energy of the rays that end on it, and in any tick the town gets no more than the sun sent.
+- Only tested: where the sun's rays start, how strong they are, and how much each face takes.
 
-**An order is met only by heat in its hours.** It's proved that an order is met just when the warmth that reached its building within its hours is in the range that it asks for, and that a day skips no tick and counts none twice.
+**An order is met only by heat in its hours.**
+- Proved: an order's tally is exactly the sunlight that ended on its building, through that day's own rig, in the ticks within its hours, rounded down to whole warmth. It's never more than the sun sent in those hours. The order is met just when the tally is in the range that it asks for. A day skips no tick, counts none twice, and runs just as far as it's asked to.
 
-**Each lens is mounted once at most.** That's proved of every rig, as is that its lenses come from that day's drawer and keep a set distance apart. That this distance keeps the glass from touching is only tested. A saved rig is checked as it's read, and the game starts afresh if it breaks these rules.
+**Each lens is mounted once at most.**
+- Proved of every rig, as is that its lenses come from that day's drawer and pass the check for room. Mounting, moving or taking down a lens leaves the others as they were. Keeping one day's rig leaves the other days' rigs and the wins.
+- Checked at run time: a saved rig, as it's read. The game starts afresh if one breaks these rules.
+- Only tested: that the check for room keeps the glass from touching, Undo, and saving in the browser, from one tab or two.
 
-**Nothing moves during the day.** It's proved that running a day never changes its rig. That the page's controls are locked meanwhile is only tested.
+**Nothing moves during the day.**
+- Proved: running a day never changes its rig or its earlier ticks. No control, key or drag reaches the code that saves a changed rig while that tab's day is running. That rests on Stet's experimental model of a page, and wouldn't notice new code that erased the whole saved week. Another tab may change the saved rig meanwhile, but the day has its own copy.
+- Only tested: that the controls are grayed out, that no lens stays in hand once the day starts, and that the page runs and paints the rig that you built.
 
-**A day is won** just when it has reached sunset with every order met, and no meter of thatch has reached its smoke point. That's proved, and so is that a roof's smoke is dated to the first tick in which it did. How thatch heats and cools, and which lens is blamed, are only tested.
+**A day is won** just when it has reached sunset with every order met, and no meter of thatch has reached its smoke point.
+- Proved: that rule, and that only a day that's won is ticked off. Thatch starts the day cold, and in each tick a meter loses a sixth of its heat and gains all the light that lands on it.
+- Only tested: that every day can be won, and that the bare sun meets no order and scorches nothing.
 
-Nothing that the page draws or prints is proved. Page tests read back its figures, its charts and some of its pixels. Tests also show that every day can be won, and that the bare sun meets no order.
+**The evening report tells what happened.**
+- Proved: each building's total, each ten-minute figure of its chart, and its thatch's peak are those of the day's readings, and the scale cuts off no figure. A peak is at the smoke point just if that roof smoked. Every roof that smoked is listed once, the earliest first, with its first smoky tick and its hottest meter. The lens that's blamed is the one credited with the most light on that meter in that tick.
+- Only tested: that a ray is credited to the last lens that it met, and the headline.
+
+Nothing that the page draws or prints is proved, and nor are the signs under the buildings. Page tests read back its figures, its charts and some of its pixels. The proofs are about calls that return: they don't show that the page never panics.
 
 ## What the model leaves out
 
-The world is flat, and is worked out every two minutes with five rays to the meter. One warmth is what a meter of full sunlight brings in a minute. Light that a face partly reflects is lost, but light that it wholly reflects is followed. Colors don't spread. Poles, smoke and the scenery cast no shadows, and smoking thatch doesn't burn down.
+The world is flat, and is worked out every two minutes with five rays to the meter. One warmth is what a meter of full sunlight brings in a minute. Light that a face partly reflects is lost, but light that it wholly reflects is followed, until its path has 24 legs. A lens's brass rims and corners stop light. Colors don't spread. Poles, smoke and the scenery cast no shadows, and smoking thatch doesn't burn down.
 
 Beyond the brief, the player also chooses where each pole stands, and the dairy's order has an upper limit.
 
@@ -49,6 +66,6 @@ It's all in site/src.
 | The canvas | paint/ |
 | The markup | app, views/ |
 
-The first two rows have no vars or views. rigs.tests has a solution to each day.
+The first two rows have no vars or views. rigs.tests has a solution to each day, and polygons.tests has the slow model.
 
 The page uses Stet's look, icons, dialog, tabs, toasts, tooltips, shortcuts, data_table and undo. It leaves out extra/zoomable, which pans by dragging, because here a drag moves a lens and the whole town has to stay in sight. The charts are SVG written by hand, since there's no part for them.
