@@ -44,6 +44,9 @@ pub fn change_rig(control: Text?, change: fn(edit Rig)) {
   save(changed, control)
 }
 
+// Makes the rig as it stands one that Undo will come back to.
+pub fn end_step() { @last_control = none }
+
 pub fn undo() {
   proved require is_idle(daytime.day)
 

@@ -50,6 +50,7 @@ pub fn open(weekday: Weekday) {
 
 pub fn run_day() {
   @drag = none
+  diary.end_step()
   daytime.start(diary.rig)
 }
 
