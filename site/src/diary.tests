@@ -1,6 +1,6 @@
 import json
 import random
-import test_tabs { BrowserTab, css }
+import test_tabs { BrowserTab, css, open_tab }
 import ./lens { Mount }
 import ./player { open_with, run_to_evening, sliders }
 import ./progress { Progress }
@@ -19,6 +19,17 @@ test "Undo goes back to the rig that won, though the same slider was moved befor
   tab.type("Curve", "60")
   tab.click("Undo")
   expect sliders(tab) == "55 24 -64 34"
+}
+
+test "a lens that's put away can be brought back after any tab has looked at another day" {
+  tab = open_tab("/")
+  tab.type("Curve", "44")
+  tab.click("Put away")
+  onlooker = if each(true, false) { tab } else { open_tab("/") }
+  onlooker.click("Tue")
+  onlooker.click("Mon")
+  tab.click("Undo")
+  expect sliders(tab) == "42 25 -64 44"
 }
 
 // A plain model of one day's work: every version of its rig, and which of them is up.
