@@ -48,67 +48,121 @@ fn Drafts.revise(edit self, reader: Mount?, slider: Text?) {
   @last_slider = slider
 }
 
-fn Drafts.go_to(edit self, version: Int) {
-  if 0 <= version < @versions.size { (@at, @last_slider) = (version, none) }
+fn Drafts.step_by(edit self, count: Int) {
+  if 0 <= @at + count < @versions.size { (@at, @last_slider) = (@at + count, none) }
 }
 
-type Step = curve | tilt | put_away_or_pick | undo | redo | run
+// Monday's and Tuesday's work.
+data Model { days: List<Drafts>, weekday: Weekday = :monday }
 
-fn take_step(tab: BrowserTab, step: Step, edit drafts: Drafts) {
-  reader = drafts.mounts().first_where(it => it.lens == :left_reader)
-  match step {
-    :curve => if reader is some(up) {
-      tab.type("Curve", "{up.curve + 1}")
-      drafts.revise(Mount { ..up, curve: up.curve + 1 }, "Curve")
-    }
-    :tilt => if reader is some(up) {
-      tab.type("Tilt", "{up.tilt + 1}")
-      drafts.revise(Mount { ..up, tilt: up.tilt + 1 }, "Tilt")
-    }
-    :put_away_or_pick => if reader is none {
+fn Model.other_day(self) -> Weekday {
+  if @weekday == :monday { :tuesday } else { :monday }
+}
+
+// The odds let a slider often be moved twice running, and let versions pile up.
+table Step                   | odds: Int {
+  curve                      | 8
+  tilt                       | 2
+  put_away_or_pick           | 2
+  undo                       | 4
+  redo                       | 2
+  run                        | 3
+  turn                       | 2
+  other_tab_turns            | 1
+  other_tab_builds_here      | 1
+  other_tab_builds_elsewhere | 1
+}
+
+// Takes a step both on the page and in the model.
+fn Model.play(edit self, tab: BrowserTab, step: Step) {
+  open = Int(@weekday)
+  reader = @days[open].mounts().first_where(it => it.lens == :left_reader)
+  match (step, reader) {
+    (:curve | :tilt | :put_away_or_pick, none) => {
       tab.click("Left reader")
-      drafts.revise(mount(:left_reader, 60, 30, -64, 30), none)
-    } else {
+      @days[open].revise(mount(:left_reader, 60, 30, -64, 30), none)
+    }
+    (:curve, some(up)) => {
+      tab.type("Curve", "{up.curve + 1}")
+      @days[open].revise(Mount { ..up, curve: up.curve + 1 }, "Curve")
+    }
+    (:tilt, some(up)) => {
+      tab.type("Tilt", "{up.tilt + 1}")
+      @days[open].revise(Mount { ..up, tilt: up.tilt + 1 }, "Tilt")
+    }
+    (:put_away_or_pick, some(_)) => {
       tab.click("Put away")
-      drafts.revise(none, none)
+      @days[open].revise(none, none)
     }
-    :undo => {
+    (:undo, _) => {
       tab.press("ctrl+z")
-      drafts.go_to(drafts.at - 1)
+      @days[open].step_by(-1)
     }
-    :redo => {
+    (:redo, _) => {
       tab.press("ctrl+shift+z")
-      drafts.go_to(drafts.at + 1)
+      @days[open].step_by(1)
     }
-    :run => {
+    (:run, _) => {
       tab.click("Run the day")
       tab.click("Stop")
-      drafts.last_slider = none
+      @days[open].last_slider = none
     }
+    (:turn, _) => {
+      @days[open].last_slider = none
+      @weekday = @other_day()
+      tab.click(@weekday.label.first_bytes(3))
+    }
+    (:other_tab_turns, _) => save_from_other_tab(tab, it => it.last_opened = :friday)
+    (:other_tab_builds_here, _) => @build_in_other_tab(tab, @weekday)
+    (:other_tab_builds_elsewhere, _) => @build_in_other_tab(tab, @other_day())
   }
+}
+
+// Another tab tilts the right reader, after which there's nothing that this one may undo.
+fn Model.build_in_other_tab(edit self, tab: BrowserTab, weekday: Weekday) {
+  mounts = @days[Int(weekday)].mounts()
+    .map(it => if it.lens == :right_reader { Mount { ..it, tilt: it.tilt + 1 } } else { it })
+  save_from_other_tab(tab, it => it.keep(rig_of(weekday, mounts)))
+  @days[Int(weekday)] = Drafts { versions: [mounts] }
 }
 
 fn saved_by(tab: BrowserTab) -> Progress {
   json.decode<Progress>(tab.stored(:local, "progress") else panic("nothing is saved"))
 }
 
+fn save_from_other_tab(tab: BrowserTab, change: fn(edit Progress)) {
+  var saved = saved_by(tab)
+  change(edit saved)
+  tab.store(:local, "progress", json.encode(saved))
+}
+
+fn Model.check(self, tab: BrowserTab) {
+  saved = saved_by(tab)
+  for i, drafts in @days {
+    expect saved.rig_for(Weekday.all[i]).mounts.sorted_by(it => Int(it.lens)) == drafts.mounts()
+  }
+
+  open = @days[Int(@weekday)]
+  expect tab.is_enabled("Undo") == (open.at > 0)
+  expect tab.is_enabled("Redo") == (open.at < open.versions.size - 1)
+}
+
 // Each step runs in Chromium, so this draws a few long sessions itself, and not hundreds.
 test "whatever a player does, what's saved and what can be undone agree with a plain model" {
   set_time_limit(4m)
-  var rng = random.new(each(0..4))
+  var rng = random.new(each(0..3))
+  steps = Step.all.flat_map(step => List.filled(step.odds, step))
   readers = [mount(:left_reader, 20, 30, 0, 30), mount(:right_reader, 100, 30, 0, 30)]
-  tab = open_with([rig_of(:monday, readers)])
-  var drafts = Drafts { versions: [readers] }
+  tab = open_with([rig_of(:monday, readers), rig_of(:tuesday, readers)])
+  var model = Model { days: List.filled(2, Drafts { versions: [readers] }) }
   for _ in 0..100 {
-    take_step(tab, Step.all[rng.below(Step.all.size)], edit drafts)
-    expect saved_by(tab).rig_for(:monday).mounts.sorted_by(it => Int(it.lens)) == drafts.mounts()
-    expect tab.is_enabled("Undo") == (drafts.at > 0)
-    expect tab.is_enabled("Redo") == (drafts.at < drafts.versions.size - 1)
+    model.play(tab, steps[rng.below(steps.size)])
+    model.check(tab)
   }
 
   // Every version can still be reached.
-  while drafts.at > 0 {
-    take_step(tab, :undo, edit drafts)
-    expect saved_by(tab).rig_for(:monday).mounts.sorted_by(it => Int(it.lens)) == drafts.mounts()
+  for _ in 0..model.days[Int(model.weekday)].at {
+    model.play(tab, :undo)
+    model.check(tab)
   }
 }
