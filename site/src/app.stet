@@ -15,9 +15,9 @@ import ./views/sundial { Sundial }
 import ./week { Weekday }
 import ./workshop
 
-// Every handler, action and task has to keep a rig by `save`, which a running day rules out.
-claim never uses Progress.keep except [diary.save]
-claim never uses Storage.set except [diary.save, diary.record, diary.turn_to]
+// Every handler, action and task has to keep a rig by `change_rig`, which a running day rules out.
+claim never uses Progress.keep except [diary.change_rig]
+claim never uses Storage.set except [diary.change_rig, diary.record, diary.turn_to]
 
 view Page() {
   <div class="game dark" on.keydown={keys.press(event, keys.anywhere)}>

@@ -5,6 +5,7 @@ import ./grip { Grip }
 import ./lens { Lens, Mount }
 import ./rig { Rig }
 import ./sun { Minute }
+import ./trail { Trail }
 import ./vector { Vector }
 import ./week { Weekday }
 
@@ -32,13 +33,13 @@ fn with_drag(take rig: Rig, drag: Drag?) -> Rig {
 }
 
 // Every change to the rig comes through here, so that none is made while a day is running.
-fn build(change: fn()) {
+fn build(step: fn(edit Trail)) {
   @drag = none
-  if not daytime.is_running { change() }
+  if not daytime.is_running { diary.change_rig(step) }
 }
 
-pub fn undo() { build(() => diary.undo()) }
-pub fn redo() { build(() => diary.redo()) }
+pub fn undo() { build(it => it.undo()) }
+pub fn redo() { build(it => it.redo()) }
 
 pub fn open(weekday: Weekday) {
   if weekday == diary.today { return }
@@ -73,12 +74,10 @@ pub fn pick(lens: Lens) -> Bool {
 // A lens that would touch another stays where it is.
 pub fn adjust(mount: Mount, control: Str? = none) {
   of_lens = control.map(name => "{mount.lens.name} {name}")
-  build(() => diary.change_rig(of_lens, it => _ = it.put(mount)))
+  build(steps => steps.change(of_lens, it => _ = it.put(mount)))
 }
 
-pub fn put_away(lens: Lens) {
-  build(() => diary.change_rig(none, it => it.take_down(lens)))
-}
+pub fn put_away(lens: Lens) { build(steps => steps.change(none, it => it.take_down(lens))) }
 
 // What a press at this point would take hold of.
 pub fn within_reach(point: Vector, reach: F64) -> (Mount, Grip)? {
