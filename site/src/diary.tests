@@ -32,6 +32,16 @@ test "a lens that's put away can be brought back after any tab has looked at ano
   expect sliders(tab) == "42 25 -64 44"
 }
 
+test "a tab that hasn't yet heard of another's lens doesn't take it down" {
+  tab = open_with([rig_of(:monday, solution(:monday)[..1])])
+  var saved = saved_by(tab)
+  saved.keep(rig_of(:monday, solution(:monday)))
+  tab.store(:local, "progress", json.encode(saved), is_heard: false)
+  tab.type("Curve", "40")
+  expect saved_by(tab).rig_for(:monday).mounts
+    == [mount(:left_reader, 55, 24, -64, 40), mount(:right_reader, 77, 24, 0, 35)]
+}
+
 // A plain model of one day's work: every version of its rig, and which of them is up.
 data Drafts { versions: List<List<Mount>>, at: Int = 0, last_slider: Text? = none }
 
