@@ -34,9 +34,7 @@ test "a lens that's put away can be brought back after any tab has looked at ano
 
 test "a tab that hasn't yet heard of another's lens doesn't take it down" {
   tab = open_with([rig_of(:monday, solution(:monday)[..1])])
-  var saved = saved_by(tab)
-  saved.keep(rig_of(:monday, solution(:monday)))
-  tab.store(:local, "progress", json.encode(saved), is_heard: false)
+  save_from_other_tab(tab, it => it.keep(rig_of(:monday, solution(:monday))), is_heard: false)
   tab.type("Curve", "40")
   expect saved_by(tab).rig_for(:monday).mounts
     == [mount(:left_reader, 55, 24, -64, 40), mount(:right_reader, 77, 24, 0, 35)]
@@ -81,7 +79,10 @@ table Step                   | odds: Int {
   other_tab_turns            | 1
   other_tab_builds_here      | 1
   other_tab_builds_elsewhere | 1
+  other_tab_builds_unheard   | 1
 }
+
+const changes: List<Step> = [:curve, :put_away_or_pick, :undo, :redo]
 
 // Takes a step both on the page and in the model.
 fn Model.play(edit self, tab: BrowserTab, step: Step) {
@@ -125,14 +126,15 @@ fn Model.play(edit self, tab: BrowserTab, step: Step) {
     (:other_tab_turns, _) => save_from_other_tab(tab, it => it.last_opened = :friday)
     (:other_tab_builds_here, _) => @build_in_other_tab(tab, @weekday)
     (:other_tab_builds_elsewhere, _) => @build_in_other_tab(tab, @other_day())
+    (:other_tab_builds_unheard, _) => @build_in_other_tab(tab, @weekday, is_heard: false)
   }
 }
 
 // Another tab tilts the right reader, after which there's nothing that this one may undo.
-fn Model.build_in_other_tab(edit self, tab: BrowserTab, weekday: Weekday) {
+fn Model.build_in_other_tab(edit self, tab: BrowserTab, weekday: Weekday, is_heard: Bool = true) {
   mounts = @days[Int(weekday)].mounts()
     .map(it => if it.lens == :right_reader { Mount { ..it, tilt: it.tilt + 1 } } else { it })
-  save_from_other_tab(tab, it => it.keep(rig_of(weekday, mounts)))
+  save_from_other_tab(tab, it => it.keep(rig_of(weekday, mounts)), is_heard: is_heard)
   @days[Int(weekday)] = Drafts { versions: [mounts] }
 }
 
@@ -140,10 +142,10 @@ fn saved_by(tab: BrowserTab) -> Progress {
   json.decode<Progress>(tab.stored(:local, "progress") else panic("nothing is saved"))
 }
 
-fn save_from_other_tab(tab: BrowserTab, change: fn(edit Progress)) {
+fn save_from_other_tab(tab: BrowserTab, change: fn(edit Progress), is_heard: Bool = true) {
   var saved = saved_by(tab)
   change(edit saved)
-  tab.store(:local, "progress", json.encode(saved))
+  tab.store(:local, "progress", json.encode(saved), is_heard: is_heard)
 }
 
 fn Model.check(self, tab: BrowserTab) {
@@ -166,7 +168,11 @@ test "whatever a player does, what's saved and what can be undone agree with a p
   tab = open_with([rig_of(:monday, readers), rig_of(:tuesday, readers)])
   var model = Model { days: List.filled(2, Drafts { versions: [readers] }) }
   for _ in 0..100 {
-    model.play(tab, steps[rng.below(steps.size)])
+    step = steps[rng.below(steps.size)]
+    model.play(tab, step)
+
+    // A tab can't show what it hasn't heard of, but its next change has to build on that.
+    if step == :other_tab_builds_unheard { model.play(tab, changes[rng.below(changes.size)]) }
     model.check(tab)
   }
 
