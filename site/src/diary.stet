@@ -34,11 +34,16 @@ pub fn end_step() {
 // A rig may change only if no day has been started, or its sun has set.
 spec fn is_idle(day: Day?) -> Bool { day?.is_over() else true }
 
-pub fn change_rig(step: fn(edit Trail)) {
+// The step starts from the rig that's saved, which may be newer than the one that this tab shows.
+pub fn change_rig(step: pure fn(edit Trail)) {
   proved require is_idle(daytime.day)
 
-  var steps = @trail
-  step(edit steps)
-  if steps.rig != @rig { @slot.change(it => it.keep(steps.rig)) }
-  @trails[@today] = steps
+  (weekday, shown) = (@today, @trail)
+  @trails[weekday] = @slot.change(it => {
+    saved = it.rig_for(weekday)
+    var steps = shown.leading_to(saved)
+    step(edit steps)
+    if steps.rig != saved { it.keep(steps.rig) }
+    steps
+  })
 }

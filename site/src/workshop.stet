@@ -33,7 +33,7 @@ fn with_drag(take rig: Rig, drag: Drag?) -> Rig {
 }
 
 // Every change to the rig comes through here, so that none is made while a day is running.
-fn build(step: fn(edit Trail)) {
+fn build(step: pure fn(edit Trail)) {
   @drag = none
   if not daytime.is_running { diary.change_rig(step) }
 }
