@@ -43,6 +43,15 @@ test "the handles tilt a lens, and the knob curves it" {
   expect sliders(tab) == "90 30 45 100"
 }
 
+test "a knob or a handle that's taken off center doesn't jump" {
+  tab = with_two_readers()
+
+  // Each is moved a hair, across the way that it slides.
+  drag(tab, (90.0, 38.5), (90.2, 38.5))
+  drag(tab, (101.6, 31.0), (101.8, 31.0))
+  expect sliders(tab) == "90 30 0 30"
+}
+
 test "a lens can't be dragged into the roofs, or into another lens" {
   tab = with_two_readers()
   drag(tab, (90.0, 30.0), (122.0, 2.0))
