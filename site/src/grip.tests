@@ -8,6 +8,18 @@ test "taking hold of any part of a lens doesn't move it" (mount: Mount) {
   }
 }
 
+// Tenths of a meter, up to a finger's reach on a phone.
+type Miss = Int where -40 <= it <= 40
+
+test "nor does a press that's only near one" (mount: Mount, across: Miss, up: Miss) {
+  (east, west) = handles(mount)
+  for center in [east, west, knob_at(mount, mount.curve), mount.pivot()] {
+    point = center + Vector(F64(across), F64(up)) / 10.0
+    grip = on_handles(mount, point, 6.0) else on_glass(mount, point, 6.0) else continue
+    expect grip.dragged(mount, point) == mount
+  }
+}
+
 test "the open sky holds nothing" {
   expect on_handles(reader, Vector(55.0, 36.0), 2.0) is none
   expect on_glass(reader, Vector(55.0, 36.0), 2.0) is none
