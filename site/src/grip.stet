@@ -4,8 +4,10 @@ import ./lens {
 }
 import ./vector { Vector }
 
-// The glass is held at `offset` from its pivot, so that it doesn't jump when it's picked up.
-pub type Grip = glass(offset: Vector) | east_handle | west_handle | curve_knob
+pub type Part = glass | east_handle | west_handle | curve_knob
+
+// A part is held at `offset` from its center, so that it doesn't jump when it's picked up.
+pub data Grip { part: Part, offset: Vector }
 
 // The knob slides along the lens's axis. This is where it is for a flat lens, in meters.
 const flat_knob = 6.0
@@ -24,29 +26,31 @@ pub fn handles(mount: Mount) -> (Vector, Vector) {
 // The handle or knob that's within `reach` meters of a point. Only a selected lens has those.
 pub fn on_handles(mount: Mount, point: Vector, reach: F64) -> Grip? {
   (east, west) = handles(mount)
-  to_knob = (point - knob_at(mount, mount.curve)).length()
-  if (point - east).length() <= reach { return :east_handle }
-  if (point - west).length() <= reach { return :west_handle }
-  if to_knob <= min(reach, (point - mount.pivot()).length()) { :curve_knob } else { none }
+  knob = knob_at(mount, mount.curve)
+  if (point - east).length() <= reach { return Grip { part: :east_handle, offset: point - east } }
+  if (point - west).length() <= reach { return Grip { part: :west_handle, offset: point - west } }
+  if (point - knob).length() > min(reach, (point - mount.pivot()).length()) { return none }
+  Grip { part: :curve_knob, offset: point - knob }
 }
 
 pub fn on_glass(mount: Mount, point: Vector, reach: F64) -> Grip? {
   offset = point - mount.pivot()
   is_within_rims = mount.axis().cross(offset).abs() <= F64(mount.lens.width) / 2.0
   if is_within_rims and mount.axis().dot(offset).abs() <= 2.0 + reach {
-    :glass(offset)
+    Grip { part: :glass, offset }
   } else {
     none
   }
 }
 
 pub fn Grip.dragged(self, mount: Mount, point: Vector) -> Mount {
-  arm = point - mount.pivot()
-  match self {
-    :glass(offset) => Mount {
+  center = point - @offset
+  arm = center - mount.pivot()
+  match @part {
+    :glass => Mount {
       ..mount,
-      place: (point.x - offset.x).round().to_int_clamped(first_place, last_place),
-      height: (point.y - offset.y).round().to_int_clamped(lowest, highest),
+      place: center.x.round().to_int_clamped(first_place, last_place),
+      height: center.y.round().to_int_clamped(lowest, highest),
     }
     :east_handle => Mount { ..mount, tilt: tilt_toward(mount, -arm.turned()) }
     :west_handle => Mount { ..mount, tilt: tilt_toward(mount, arm.turned()) }

@@ -26,7 +26,7 @@ test "the open sky holds nothing" {
 }
 
 test "past upright, a reader spins on and a half-moon stops" {
-  beyond = Vector(45.0, 20.0)
-  expect Grip.west_handle.dragged(reader, beyond).tilt == -63
-  expect Grip.west_handle.dragged(Mount { ..reader, lens: :east_moon }, beyond).tilt == 90
+  (grip, beyond) = (Grip { part: :west_handle, offset: Vector {} }, Vector(45.0, 20.0))
+  expect grip.dragged(reader, beyond).tilt == -63
+  expect grip.dragged(Mount { ..reader, lens: :east_moon }, beyond).tilt == 90
 }
