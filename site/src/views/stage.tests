@@ -52,6 +52,14 @@ test "a knob or a handle that's taken off center doesn't jump" {
   expect sliders(tab) == "90 30 0 30"
 }
 
+test "a half-moon can be dragged by its thick end" {
+  tab = open_with([rig_of(:thursday, [mount(:west_moon, 50, 30, 0, -60)])])
+  tab.click("Thu")
+  drag(tab, (57.5, 34.3), (67.5, 34.3))
+  tab.click("West half-moon")
+  expect sliders(tab) == "60 30 0 -60"
+}
+
 test "a lens can't be dragged into the roofs, or into another lens" {
   tab = with_two_readers()
   drag(tab, (90.0, 30.0), (122.0, 2.0))
