@@ -20,6 +20,21 @@ test "nor does a press that's only near one" (mount: Mount, across: Miss, up: Mi
   }
 }
 
+// The larger the screen, the fewer meters a press may be off by, so these allow none.
+test "all the glass that's painted can be taken hold of" (mount: Mount) {
+  for edge in mount.glass().outline() {
+    expect on_glass(mount, edge + (mount.pivot() - edge) * 0.01, 0.0) is not none
+  }
+}
+
+test "so can all of each handle and knob" (mount: Mount, degrees: u16) {
+  (east, west) = handles(mount)
+  to_edge = Vector.leaning(F64(degrees)) * 1.24
+  expect on_handles(mount, east + to_edge, 0.0)?.part == :east_handle
+  expect on_handles(mount, west + to_edge, 0.0)?.part == :west_handle
+  expect on_handles(mount, knob_at(mount, mount.curve) + to_edge, 0.0)?.part == :curve_knob
+}
+
 test "the open sky holds nothing" {
   expect on_handles(reader, Vector(55.0, 36.0), 2.0) is none
   expect on_glass(reader, Vector(55.0, 36.0), 2.0) is none
