@@ -13,6 +13,9 @@ pub data Grip { part: Part, offset: Vector }
 const flat_knob = 6.0
 const meters_per_curve = 0.05
 
+// How large the knob and the handles are painted.
+pub const knob_radius = 1.25
+
 pub fn knob_at(mount: Mount, curve: Curve) -> Vector {
   mount.pivot() + mount.axis() * (flat_knob + meters_per_curve * F64(curve))
 }
@@ -23,20 +26,24 @@ pub fn handles(mount: Mount) -> (Vector, Vector) {
   (mount.pivot() + to_east, mount.pivot() - to_east)
 }
 
-// The handle or knob that's within `reach` meters of a point. Only a selected lens has those.
+// The handle or knob that's under a point, or within `reach` meters. Only a selected lens has
+// those.
 pub fn on_handles(mount: Mount, point: Vector, reach: F64) -> Grip? {
   (east, west) = handles(mount)
   knob = knob_at(mount, mount.curve)
-  if (point - east).length() <= reach { return Grip { part: :east_handle, offset: point - east } }
-  if (point - west).length() <= reach { return Grip { part: :west_handle, offset: point - west } }
-  if (point - knob).length() > min(reach, (point - mount.pivot()).length()) { return none }
+  radius = max(reach, knob_radius)
+  if (point - east).length() <= radius { return Grip { part: :east_handle, offset: point - east } }
+  if (point - west).length() <= radius { return Grip { part: :west_handle, offset: point - west } }
+  if (point - knob).length() > min(radius, (point - mount.pivot()).length()) { return none }
   Grip { part: :curve_knob, offset: point - knob }
 }
 
 pub fn on_glass(mount: Mount, point: Vector, reach: F64) -> Grip? {
   offset = point - mount.pivot()
   is_within_rims = mount.axis().cross(offset).abs() <= F64(mount.lens.width) / 2.0
-  if is_within_rims and mount.axis().dot(offset).abs() <= 2.0 + reach {
+  depth = mount.axis().dot(offset).abs()
+  is_within_faces = mount.glass().outline().any(it => mount.axis().dot(it - mount.pivot()) >= depth)
+  if is_within_rims and (is_within_faces or depth <= 2.0 + reach) {
     Grip { part: :glass, offset }
   } else {
     none

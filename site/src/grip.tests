@@ -29,7 +29,7 @@ test "all the glass that's painted can be taken hold of" (mount: Mount) {
 
 test "so can all of each handle and knob" (mount: Mount, degrees: u16) {
   (east, west) = handles(mount)
-  to_edge = Vector.leaning(F64(degrees)) * 1.24
+  to_edge = Vector.leaning(F64(degrees)) * (0.99 * knob_radius)
   expect on_handles(mount, east + to_edge, 0.0)?.part == :east_handle
   expect on_handles(mount, west + to_edge, 0.0)?.part == :west_handle
   expect on_handles(mount, knob_at(mount, mount.curve) + to_edge, 0.0)?.part == :curve_knob

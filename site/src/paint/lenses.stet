@@ -39,8 +39,8 @@ pub fn paint_handles(brush: Brush, mount: Mount) {
 
 // A knob has two arrowheads, which show the way that it slides.
 fn paint_knob(brush: Brush, center: Vector, along: Vector, color: Str) {
-  brush.disc(center, 1.25, ink)
-  brush.disc(center, 1.1, color)
+  brush.disc(center, grip.knob_radius, ink)
+  brush.disc(center, grip.knob_radius - 0.15, color)
   for way in [along, -along] {
     (base, side) = (center + way * 0.15, way.turned() * 0.45)
     brush.polygon([base + side, center + way * 0.8, base - side], ink)
