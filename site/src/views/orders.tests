@@ -92,3 +92,9 @@ test "a double click on Stop leaves the day stopped" {
   tab.double_click("Stop")
   expect tab.is_visible("Run the day") and tab.is_disabled("Report")
 }
+
+test "a double click on Run the day doesn't skip it" {
+  tab = open_tab("/")
+  tab.double_click("Run the day")
+  expect tab.is_visible("Stop") and not tab.is_visible(css("dialog"))
+}
