@@ -115,6 +115,26 @@ test "the busiest day and its report fit a phone" {
   expect not tab.overflows_horizontally(css("dialog"))
 }
 
+test "from the drawer to the next morning, a double click does just what a click does" {
+  set_time_limit(3m)
+  (once, twice) = (open_tab("/"), open_tab("/", browser: "other"))
+  for tab in [once, twice] {
+    tab.set_frame_rate(4)
+    set_up(tab, solution(:monday))
+  }
+
+  labels = [
+    "How to play", "Close", "Left reader", "Run the day", "Stop", "Run the day", "Skip to evening",
+    "Back to the lenses", "Report", "On to Tuesday", "Smoked glass", "Put away",
+  ]
+  shown = css("h2, h3, .reading, .drawer small, .run button")
+  for label in labels {
+    once.click(label)
+    twice.double_click(label)
+    expect (label, twice.texts(shown)) == (label, once.texts(shown))
+  }
+}
+
 test "the page survives being used at random" {
   set_time_limit(4m)
   open_with([]).run_random_steps(60)
