@@ -93,7 +93,11 @@ view RunButtons() {
     }
     <button
       class="primary"
-      on.click={if daytime.is_running { daytime.skip_to_evening() } else { workshop.run_day() }}
+      on.click={
+        // The first click of a double click has changed what this button does.
+        if event.click_count == 2 { return }
+        if daytime.is_running { daytime.skip_to_evening() } else { workshop.run_day() }
+      }
     >
       if daytime.is_running {
         <Icon name={icons.fast_forward}/>"Skip to evening"
