@@ -107,3 +107,16 @@ test "the bathhouse's sign is under its green dome" {
   expect (sign.x + sign.width / 2.0 - town.x).is_near(on_canvas(tab, 95.0, 0.0).0, 1.0)
   expect color_at(tab, 95.0, 6.5).g > color_at(tab, 95.0, 6.5).r + 40
 }
+
+fn town_is_in_sight_once_run(width: Int, height: Int) -> Bool {
+  tab = open_with([])
+  tab.resize(width, height)
+  tab.click("Run the day")
+  town = tab.bounding_box(css("#town"))
+  in_sight = min(town.y + town.height, F64(height)) - max(town.y, 0.0)
+  in_sight >= min(town.height, F64(height)) - 1.0
+}
+
+test "the day can be watched on a phone that's held sideways" {
+  expect town_is_in_sight_once_run(740, 360)
+}
