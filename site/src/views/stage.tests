@@ -120,3 +120,8 @@ fn town_is_in_sight_once_run(width: Int, height: Int) -> Bool {
 test "the day can be watched on a phone that's held sideways" {
   expect town_is_in_sight_once_run(740, 360)
 }
+
+test "so it can in a window of any shape" {
+  set_time_limit(2m)
+  expect town_is_in_sight_once_run(each(360, 900, 1400), each(360, 700, 1000))
+}
