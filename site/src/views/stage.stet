@@ -1,4 +1,5 @@
 // The picture of the town, with the buildings' names under it.
+import page
 import ../daytime
 import ../diary
 import ../glance
@@ -34,6 +35,13 @@ fn reach_of(event: PointerEvent) -> F64 {
 
 pub view Stage() {
   var is_over_lens = false
+
+  // In a short window, the player may have scrolled past the town to reach Run the day.
+  task show_town {
+    run while daytime.is_running
+
+    if page.rect("#town") is some(box) and box.y < 0.0 { Window.scroll_into_view("town") }
+  }
 
   <div class="stage" class.can-grab={@is_over_lens} class.grabbing={workshop.is_dragging}>
     <Picture
