@@ -87,9 +87,18 @@ spec fn is_hit_on(side: Side, ray: Ray, hit: Hit) -> Bool {
     and identical(hit.outward, side.arc.normal_at(point))
 }
 
+// No ray stops short in the air: it comes down to the ground, or is still aloft after 400 meters.
+spec fn is_ground_or_sky(ray: Ray, hit: Hit) -> Bool {
+  if ray.origin.y + ray.heading.y * 400.0 < 0.0 {
+    hit.surface == :ground and identical(hit.distance, -ray.origin.y / ray.heading.y)
+  } else {
+    hit.surface == :sky and hit.distance == 400.0
+  }
+}
+
 fn Scene.first_hit(self, ray: Ray) -> Hit {
   // It's one of the scene's sides, with that side's own normal, unless it's the ground or the sky.
-  claim result.surface is :ground | :sky or any solid in @solids {
+  claim is_ground_or_sky(ray, result) or any solid in @solids {
     any side in solid.sides { is_hit_on(side, ray, result) }
   }
 
@@ -190,7 +199,12 @@ pub fn Scene.trace(self, sunbeam: Ray) -> Trace {
   claim every leg in result.legs { result.landing.energy <= leg.energy <= sunbeam.energy }
   claim every i in 1..result.legs.size { result.legs[i].energy <= result.legs[i - 1].energy }
 
-  // Only glass takes any away.
+  // It's credited to the lens at which it last turned, and only glass takes any energy away.
+  claim (result.landing.lens is none) == (result.legs.size == 1)
+  claim if result.landing.lens is some(lens) {
+    @hit_by(result.legs[result.legs.size - 2]).surface == :face(lens)
+  }
+
   claim if result.landing.lens is none { result.landing.energy == sunbeam.energy }
 
   // The path begins as the sunbeam, and each leg runs straight to the first thing in its way.
