@@ -82,7 +82,13 @@ pub fn Day.reading_at(self, minute: Minute) -> read Reading? {
   @readings.get(min((minute - sunrise) / tick, @readings.size - 1))
 }
 
-pub fn Day.smoking_heat(self) -> Int { @rig.weekday.smoke_point * one_sun_of_heat }
+pub fn Day.smoking_heat(self) -> Int {
+  // Thatch settles here under that day's number of suns, since the sixth that it loses in a tick is
+  // just what they bring.
+  claim result == 6 * @rig.weekday.smoke_point * sun.full_sun
+
+  @rig.weekday.smoke_point * one_sun_of_heat
+}
 
 // The first tick in which a building's thatch was hot enough to smoke.
 fn Day.first_smoky_tick(self, building: Building) -> Int? {
