@@ -19,6 +19,9 @@ import ./workshop
 claim never uses Progress.keep except [diary.change_rig]
 claim never uses Storage.set except [diary.change_rig, diary.record, diary.turn_to]
 
+// Nor may one make a blank week, which it could save over the player's.
+claim never uses Progress.new except [diary.slot, Progress.is_untouched]
+
 view Page() {
   <div class="game dark" on.keydown={keys.press(event, keys.anywhere)}>
     <header class="masthead">

@@ -10,10 +10,16 @@ pub type Progress {
   pub readonly won: List<Weekday> = [],
   pub last_opened: Weekday = :monday,
 }
+  // No method takes a win away, including one that's added later.
+  claim every method {
+    every weekday in old @won { @won.has(weekday) }
+  }
 
 pub Progress is Json
 
 pub fn Progress.new() -> Progress { Progress {} }
+
+pub fn Progress.is_untouched(self) -> Bool { self == Progress() }
 
 pub fn Progress.rig_for(self, weekday: Weekday) -> Rig {
   claim result.weekday == weekday

@@ -6,7 +6,6 @@ import ../glance
 import ../keys
 import ../paint/camera { whole_town }
 import ../paint/picture { Picture, Shot }
-import ../progress { Progress }
 import ../report
 import ../sun
 import ../town { Building }
@@ -62,7 +61,7 @@ pub view Stage() {
       on.pointercancel={workshop.cancel_drag()}
     />
     <Signs/>
-    if diary.progress == Progress() and not daytime.is_running {
+    if diary.progress.is_untouched() and not daytime.is_running {
       <p class="coach">"Drag the lens until its beam falls on the bathhouse."</p>
     }
   </div>
