@@ -32,6 +32,16 @@ test "a lens that's put away can be brought back after any tab has looked at ano
   expect sliders(tab) == "42 25 -64 44"
 }
 
+test "Undo goes back to the rig as it was left for another day" {
+  tab = open_tab("/")
+  tab.type("Curve", "44")
+  tab.click("Tue")
+  tab.click("Mon")
+  tab.type("Curve", "60")
+  tab.click("Undo")
+  expect sliders(tab) == "42 25 -64 44"
+}
+
 test "a tab that hasn't yet heard of another's lens doesn't take it down" {
   tab = open_with([rig_of(:monday, solution(:monday)[..1])])
   save_from_other_tab(tab, it => it.keep(rig_of(:monday, solution(:monday))), is_heard: false)
