@@ -8,6 +8,8 @@ A puzzle about lenses, drawn on a canvas. A giant has left a drawer of spectacle
 
 "How to play" lists the keys. Your rigs and wins are saved in the browser.
 
+Each day has its own Undo, which lasts until the page is reloaded or another tab changes that day's rig. Moves of one slider are undone together, but Undo always stops at a rig that was run, or left for another day.
+
     stet run --watch    # serves the page, and needs Node 22.15 or later
     stet test           # the page tests need Chromium
     stet prove
@@ -15,12 +17,18 @@ A puzzle about lenses, drawn on a canvas. A giant has left a drawer of spectacle
 
 It's written in Stet, whose pages are experimental. This one has been tried only in Chromium.
 
+## Questions for the owner
+
+- **Which lens should be blamed for smoke?** It's now the last one that the light came through, even a flat pane under the lens that focused it. In 3 of 628 smokes under random rigs, the roof got more glare without the blamed lens. The alternative is to blame the lens whose removal would cool the spot most.
+- **Should a damaged save be salvaged?** If any of it can't be read, the whole week starts afresh without a word, and the old text is kept in the browser as "progress.unread". The page never writes such a save itself. The alternative is to keep the wins and the sound rigs, and say so.
+- **Must a save outlast a crash of the browser?** One that's killed can lose its last minute. Stet has a sturdier area, but today's saves would have to be moved into it.
+
 ## The rules, and how each is kept
 
 **Rays bend by the glass that they cross.**
-- Proved, of a ray's whole path: it runs straight to the nearest surface that's found in its way, and turns only at the face of a mounted lens. At every face it obeys Snell's law to a millionth, by that face's normal and that lens's own index. It's mirrored only at the critical angle or past it.
+- Proved, of a ray's whole path: it runs straight to the nearest surface that's found in its way, or else to the ground or 400 meters into the sky, and turns only at the face of a mounted lens. At every face it obeys Snell's law to a millionth, by that face's normal and that lens's own index. It's mirrored only at the critical angle or past it.
 - Checked at run time: that the sun's heading and each face's normal are of unit length. That a ray's heading then stays so is proved.
-- Only tested: the geometry. That's a lens's shape, where a ray meets an arc or the ground, which way the normal points there, the circles by which rays skip what they miss, and what counts as a corner. It's tried against the lensmaker's equation, a prism, a flat pane, and a slow polygon model of the town under generated rigs of up to six lenses.
+- Only tested: the geometry. That's the shapes of the lenses and the buildings, that no wall or roof is left out, where a ray meets an arc, which way the normal points there, the circles by which rays skip what they miss, and what counts as a corner. It's tried against the lensmaker's equation, a prism, a flat pane, and a slow polygon model of the town under generated rigs of up to six lenses.
 
 **Lenses never add energy.**
 - Proved: a ray's energy never rises along its path, a building gets exactly the energy of the rays that end on it, and in any tick the town gets no more than the sun sent.
@@ -30,21 +38,21 @@ It's written in Stet, whose pages are experimental. This one has been tried only
 - Proved: an order's tally is exactly the sunlight that ended on its building, through that day's own rig, in the ticks within its hours, rounded down to whole warmth. It's never more than the sun sent in those hours. The order is met just when the tally is in the range that it asks for. A day skips no tick, counts none twice, and runs just as far as it's asked to.
 
 **Each lens is mounted once at most.**
-- Proved of every rig, as is that its lenses come from that day's drawer and pass the check for room. Mounting, moving or taking down a lens leaves the others as they were. Keeping one day's rig leaves the other days' rigs and the wins.
+- Proved of every rig, as is that its lenses come from that day's drawer and pass the check for room. Mounting, moving or taking down a lens leaves the others as they were. Keeping one day's rig leaves the other days' rigs and the wins. None of the saved week's methods takes a win away, and no handler can call `Progress()` for a blank week to save over it.
 - Checked at run time: a saved rig, as it's read. The game starts afresh if one breaks these rules.
-- Only tested: that the check for room keeps the glass from touching, Undo, and saving in the browser, from one tab or two.
+- Only tested: that the check for room keeps the glass from touching, that a lens is given room whenever there is some, Undo, and saving in the browser, from one tab or two.
 
 **Nothing moves during the day.**
-- Proved: running a day never changes its rig or its earlier ticks. No control, key or drag reaches the code that saves a changed rig while that tab's day is running. That rests on Stet's experimental model of a page, and wouldn't notice new code that erased the whole saved week. Another tab may change the saved rig meanwhile, but the day has its own copy.
+- Proved: running a day never changes its rig or its earlier ticks. No control, key or drag reaches the code that saves a changed rig while that tab's day is running. That rests on Stet's experimental model of a page, and wouldn't notice if `diary.turn_to` or `diary.record` were changed to save an older week, or to write to the storage directly. Another tab may change the saved rig meanwhile, but the day has its own copy.
 - Only tested: that the controls are grayed out, that no lens stays in hand once the day starts, and that the page runs and paints the rig that you built.
 
 **A day is won** just when it has reached sunset with every order met, and no meter of thatch has reached its smoke point.
-- Proved: that rule, and that only a day that's won is ticked off. Thatch starts the day cold, and in each tick a meter loses a sixth of its heat and gains all the light that lands on it.
+- Proved: that rule, and that only a day that's won is ticked off. Thatch starts the day cold, and in each tick a meter loses a sixth of its heat and gains all the light that lands on it. The smoke point is the heat at which it would settle under that day's number of suns.
 - Only tested: that every day can be won, and that the bare sun meets no order and scorches nothing.
 
 **The evening report tells what happened.**
-- Proved: each building's total, each ten-minute figure of its chart, and its thatch's peak are those of the day's readings, and the scale cuts off no figure. A peak is at the smoke point just if that roof smoked. Every roof that smoked is listed once, the earliest first, with its first smoky tick and its hottest meter. The lens that's blamed is the one credited with the most light on that meter in that tick.
-- Only tested: that a ray is credited to the last lens that it met, and the headline.
+- Proved: each building's total, each ten-minute figure of its chart, and its thatch's peak are those of the day's readings, and the scale cuts off no figure. A peak is at the smoke point just if that roof smoked. Every roof that smoked is listed once, the earliest first, with its first smoky tick and its hottest meter. Each ray is credited to the lens at which it last turned, and the lens that's blamed is the one credited with the most light on that meter in that tick.
+- Only tested: the headline.
 
 Nothing that the page draws or prints is proved, and nor are the signs under the buildings. Page tests read back its figures, its charts and some of its pixels. The proofs are about calls that return: they don't show that the page never panics.
 
@@ -61,11 +69,11 @@ It's all in site/src.
 | | |
 |-|-|
 | The light | optics, arc, lens, town, sun, light, heat |
-| The game | order, week, rig, day, report, glance, grip, progress |
+| The game | order, week, rig, day, report, glance, grip, progress, trail |
 | The page's state | diary (what's saved), workshop (building), daytime (running), keys |
 | The canvas | paint/ |
 | The markup | app, views/ |
 
-The first two rows have no vars or views. rigs.tests has a solution to each day, and polygons.tests has the slow model.
+The first two rows have no vars or views. rigs.tests has a solution to each day, polygons.tests has the slow model of the light, and diary.tests has a model of saving and Undo.
 
 The page uses Stet's look, icons, dialog, tabs, toasts, tooltips, shortcuts, data_table and undo. It leaves out extra/zoomable, which pans by dragging, because here a drag moves a lens and the whole town has to stay in sight. The charts are SVG written by hand, since there's no part for them.

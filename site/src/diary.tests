@@ -1,6 +1,6 @@
 import json
 import random
-import test_tabs { BrowserTab, css, open_tab }
+import test_tabs { BrowserTab, open_tab }
 import ./lens { Mount }
 import ./player { open_with, run_to_evening, sliders }
 import ./progress { Progress }
