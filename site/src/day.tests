@@ -1,4 +1,4 @@
-import ./rigs { mount, rig_of, scorcher, solution, whole_day }
+import ./rigs { mount, rig_of, scorcher, solution, through_a_pane, whole_day }
 import ./week { Weekday }
 
 test "every puzzle can be won" {
@@ -55,4 +55,42 @@ test "smoke begins on the line from the sun through the lens that's blamed for i
     at_ridge = pivot.x - slant * (pivot.y - smoke.building.ridge)
     expect (F64(smoke.meter) + 0.5).is_near(at_ridge, 2.0)
   }
+}
+
+fn blames(day: Day) -> List<Text> {
+  day.smokes().map(smoke => {
+    blamed = day.culprit(smoke) else panic("no lens is blamed")
+    "{smoke.building.name} {sun.clock(smoke.minute)} {blamed.lens.name}"
+  })
+}
+
+test "the lens that focused the light is blamed, and not a flat pane under it" {
+  expect blames(whole_day(:friday, through_a_pane())) == ["beekeeper 09:28 right_reader"]
+}
+
+test "with lenses in two rows, one in the upper row can be blamed" {
+  day = whole_day(:saturday, [
+    mount(:left_reader, 55, 25, -79, 34), mount(:right_reader, 31, 24, 29, 18),
+    mount(:monocle, 80, 26, 6, 13), mount(:east_moon, 99, 43, 3, 6),
+    mount(:west_moon, 67, 46, -7, 19), mount(:smoked, 39, 44, -11, 31),
+  ])
+  expect blames(day) == ["inn 13:12 east_moon", "weaver 14:48 west_moon"]
+}
+
+test "of two lenses that a beam needs alike, its last is blamed, whichever was mounted first" {
+  mounts: List<Mount> = [
+    mount(:left_reader, 62, 24, -88, 36), mount(:right_reader, 29, 24, 11, 21),
+    mount(:monocle, 86, 23, 23, 16), mount(:east_moon, 94, 46, 27, 12),
+    mount(:west_moon, 61, 46, -12, 32), mount(:smoked, 43, 43, -1, 18),
+  ]
+  day = whole_day(:saturday, if each(true, false) { mounts } else { mounts.reversed() })
+  expect blames(day) == ["inn 13:16 east_moon", "weaver 14:06 monocle"]
+}
+
+test "a lens that scorches a roof by itself is blamed" {
+  day = whole_day(:monday, [
+    mount(:left_reader, 55, 24, -64, 35), mount(:right_reader, 77, 30, 0, 55),
+  ])
+  expect Weekday.monday.orders().map(order => order.delivered(day.readings)) == [699, 1542]
+  expect blames(day) == ["inn 13:18 right_reader"]
 }

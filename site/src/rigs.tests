@@ -53,3 +53,11 @@ pub fn solution(weekday: Weekday) -> List<Mount> {
 pub fn scorcher() -> List<Mount> {
   [mount(:left_reader, 45, 29, -64, 45), mount(:right_reader, 77, 29, 0, 45)]
 }
+
+// On Friday, the right reader scorches the beekeeper's through the monocle, which is a flat pane.
+pub fn through_a_pane() -> List<Mount> {
+  [
+    mount(:left_reader, 47, 36, 45, -40), mount(:right_reader, 87, 43, -45, 40),
+    mount(:monocle, 101, 23, 0, 0),
+  ]
+}

@@ -1,7 +1,7 @@
 import test_tabs { BrowserTab, becomes_true, css, open_tab, role, wait }
 import ../lens { Mount }
-import ../player { run_to_evening, set_up }
-import ../rigs { mount, scorcher, solution, whole_day }
+import ../player { open_with, run_to_evening, set_up }
+import ../rigs { mount, rig_of, scorcher, solution, through_a_pane, whole_day }
 import ../town { Building }
 
 with test_tabs
@@ -74,4 +74,20 @@ test "a day with no smoke has no replay" {
   tab = after_day(solution(:monday))
   expect tab.is_visible("The town at 12:00. No thatch smoked all day.")
   expect not tab.is_visible("Replay")
+}
+
+test "the report and Adjust name the lens that focused the light, even once it's put away" {
+  set_time_limit(2m)
+  blame = "The beekeeper's thatch began to smoke at 09:28, in light from the right reader."
+  tab = open_with([rig_of(:friday, through_a_pane())])
+  tab.click("Fri")
+  run_to_evening(tab)
+  expect tab.texts(css(".blame")) == [blame]
+  tab.click("Adjust at 09:28")
+  expect tab.texts(css("h3")) == ["Right reader"]
+  expect tab.texts(css(".signs .for-beekeeper small")) == ["7.3 suns"]
+
+  tab.click("Put away")
+  tab.click("Report")
+  expect tab.texts(css(".blame")) == [blame]
 }
