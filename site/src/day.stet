@@ -147,6 +147,12 @@ fn light_from(lens: Lens, meter: Int, landings: [Landing]) -> Int {
   landings.filter(it => it.lens == lens and heat.thatch_under(it) == meter).sum(it => it.energy)
 }
 
+// The light that would land on the smoking spot in that tick, if just this lens were put away.
+spec fn left_without(lens: Lens, rig: Rig, smoke: Smoke) -> Int {
+  scene = Scene(rig.mounts.filter(mount => mount.lens != lens))
+  sun.rays_in_tick(smoke.minute).sum(ray => heat.heat_for(smoke.meter, scene.trace(ray).landing))
+}
+
 // The lens that was sending the most light to the spot when it began to smoke.
 pub fn Day.culprit(self, smoke: Smoke) -> Mount? {
   spec landed = sun.rays_in_tick(smoke.minute).map(ray => Scene(@rig.mounts).trace(ray).landing)
@@ -154,6 +160,13 @@ pub fn Day.culprit(self, smoke: Smoke) -> Mount? {
   claim if result is some(blamed) {
     every other in @rig.mounts {
       light_from(other.lens, smoke.meter, landed) <= light_from(blamed.lens, smoke.meter, landed)
+    }
+  }
+
+  // Putting away any other lens would leave at least as much light on the spot.
+  claim if result is some(blamed) {
+    every other in @rig.mounts {
+      left_without(other.lens, @rig, smoke) >= left_without(blamed.lens, @rig, smoke)
     }
   }
 

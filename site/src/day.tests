@@ -94,3 +94,32 @@ test "a lens that scorches a roof by itself is blamed" {
   expect Weekday.monday.orders().map(order => order.delivered(day.readings)) == [699, 1542]
   expect blames(day) == ["inn 13:18 right_reader"]
 }
+
+// What one tick brings to cold thatch, once the player has put a lens away.
+fn glare_without(lens: Lens, take rig: Rig, smoke: Smoke) -> Int {
+  rig.take_down(lens)
+  one_tick(rig, smoke.minute).thatch[smoke.meter]
+}
+
+fn one_tick(rig: Rig, minute: Minute) -> Reading {
+  heat.shine(Scene(rig.mounts), sun.rays_in_tick(minute), minute, Reading { minute })
+}
+
+test "under any rig, no lens eases a roof's hottest spot more than the one that's blamed" (
+  mounts: [Mount; 8],
+  minute: Minute,
+) {
+  set_time_limit(2m)
+  var rig = Rig(:saturday)
+  for wanted in mounts {
+    if rig.nearest_room(wanted) is some(mount) { _ = rig.put(mount) }
+  }
+
+  reading = one_tick(rig, minute)
+  building = Building.all.max_by(it => reading.thatch_heat(it)) else panic("the town is empty")
+  smoke = Smoke { building, minute, meter: reading.hottest_meter(building) }
+  blamed = Day(rig).culprit(smoke) else panic("no lens is blamed")
+  expect rig.mounts.map(it => glare_without(it.lens, rig, smoke)).min()
+    == glare_without(blamed.lens, rig, smoke)
+  expect Day(rig_of(:saturday, rig.mounts.reversed())).culprit(smoke) == blamed
+}
