@@ -19,7 +19,6 @@ It's written in Stet, whose pages are experimental. This one has been tried only
 
 ## Questions for the owner
 
-- **Which lens should be blamed for smoke?** It's now the last one that the light came through, even a flat pane under the lens that focused it. In 3 of 628 smokes under random rigs, the roof got more glare without the blamed lens. The alternative is to blame the lens whose removal would cool the spot most.
 - **Should a damaged save be salvaged?** If any of it can't be read, the whole week starts afresh without a word, and the old text is kept in the browser as "progress.unread". The page never writes such a save itself. The alternative is to keep the wins and the sound rigs, and say so.
 - **Must a save outlast a crash of the browser?** One that's killed can lose its last minute. Stet has a sturdier area, but today's saves would have to be moved into it.
 
@@ -51,8 +50,12 @@ It's written in Stet, whose pages are experimental. This one has been tried only
 - Only tested: that every day can be won, and that the bare sun meets no order and scorches nothing.
 
 **The evening report tells what happened.**
-- Proved: each building's total, each ten-minute figure of its chart, and its thatch's peak are those of the day's readings, and the scale cuts off no figure. A peak is at the smoke point just if that roof smoked. Every roof that smoked is listed once, the earliest first, with its first smoky tick and its hottest meter. Each ray is credited to the lens at which it last turned, and the lens that's blamed is the one credited with the most light on that meter in that tick.
+- Proved: each building's total, each ten-minute figure of its chart, and its thatch's peak are those of the day's readings, and the scale cuts off no figure. A peak is at the smoke point just if that roof smoked. Every roof that smoked is listed once, the earliest first, with its first smoky tick and its hottest meter.
 - Only tested: the headline.
+
+**Smoke is blamed on the lens whose removal would help most.** That's the mounted lens without which the least light would land on the meter where the roof first smoked, in that tick, with the other lenses left as they are. A tie goes to the lens at which the most of that spot's light last turned, and then to the first in that day's drawer. One lens is blamed even if the roof would still smoke without it.
+- Proved: that choice and its ties, by exact amounts, under the rig that was run.
+- Only tested: that the order of mounting makes no difference, and that the report's sentence and "Adjust" use that lens, as the sentence still does after the rig has changed. The replay frames the same lens.
 
 Nothing that the page draws or prints is proved, and nor are the signs under the buildings. Page tests read back its figures, its charts and some of its pixels. The proofs are about calls that return: they don't show that the page never panics.
 

@@ -153,15 +153,18 @@ spec fn left_without(lens: Lens, rig: Rig, smoke: Smoke) -> Int {
   sun.rays_in_tick(smoke.minute).sum(ray => heat.heat_for(smoke.meter, scene.trace(ray).landing))
 }
 
-// The lens that was sending the most light to the spot when it began to smoke.
+fn light_without(lens: Lens, rig: Rig, smoke: Smoke) -> Int {
+  claim result == left_without(lens, rig, smoke)
+
+  scene = Scene(rig.mounts.filter(mount => mount.lens != lens))
+  cold = Reading { minute: smoke.minute - tick }
+  heat.shine(scene, sun.rays_in_tick(smoke.minute), smoke.minute, cold).thatch[smoke.meter]
+}
+
+// The lens without which the spot would have had the least light, when it began to smoke.
 pub fn Day.culprit(self, smoke: Smoke) -> Mount? {
   spec landed = sun.rays_in_tick(smoke.minute).map(ray => Scene(@rig.mounts).trace(ray).landing)
   claim if result is some(blamed) { @rig.mounts.has(blamed) } else { @rig.mounts.is_empty() }
-  claim if result is some(blamed) {
-    every other in @rig.mounts {
-      light_from(other.lens, smoke.meter, landed) <= light_from(blamed.lens, smoke.meter, landed)
-    }
-  }
 
   // Putting away any other lens would leave at least as much light on the spot.
   claim if result is some(blamed) {
@@ -170,9 +173,32 @@ pub fn Day.culprit(self, smoke: Smoke) -> Mount? {
     }
   }
 
+  // A tie goes to the lens at which the most of that light last turned, and then by the drawer.
+  claim if result is some(blamed) {
+    every other in @rig.mounts {
+      if left_without(other.lens, @rig, smoke) == left_without(blamed.lens, @rig, smoke) {
+        lead =
+          light_from(blamed.lens, smoke.meter, landed) - light_from(other.lens, smoke.meter, landed)
+        lead > 0 or (lead == 0 and @place_in_drawer(blamed.lens) <= @place_in_drawer(other.lens))
+      }
+    }
+  }
+
   scene = Scene(@rig.mounts)
   landings = sun.rays_in_tick(smoke.minute).map(ray => scene.trace(ray).landing)
-  @rig.mounts.max_by(mount => light_from(mount.lens, smoke.meter, landings))
+  @rig.mounts.min_by(
+    mount => (
+      light_without(mount.lens, @rig, smoke),
+      -light_from(mount.lens, smoke.meter, landings),
+      @place_in_drawer(mount.lens),
+    )
+  )
+}
+
+fn Day.place_in_drawer(self, lens: Lens) -> Int {
+  claim @rig.weekday.drawer().get(result) == lens
+
+  @rig.weekday.drawer().find(lens) else panic("a rig's lenses are from its day's drawer")
 }
 
 pub fn Day.is_won(self) -> Bool {

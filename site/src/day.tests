@@ -87,6 +87,11 @@ test "of two lenses that a beam needs alike, its last is blamed, whichever was m
   expect blames(day) == ["inn 13:16 east_moon", "weaver 14:06 monocle"]
 }
 
+test "if no lens makes any difference, the first in the drawer is blamed" {
+  day = Day(rig_of(:saturday, [mount(:smoked, 10, 23, 0, 0), mount(:monocle, 40, 23, 0, 0)]))
+  expect day.culprit(Smoke { building: :beekeeper, minute: sun.noon, meter: 110 })?.lens == :monocle
+}
+
 test "a lens that scorches a roof by itself is blamed" {
   day = whole_day(:monday, [
     mount(:left_reader, 55, 24, -64, 35), mount(:right_reader, 77, 30, 0, 55),
