@@ -4,7 +4,7 @@ import test_tabs { BrowserTab, open_tab }
 import ./lens { Mount }
 import ./player { open_with, run_to_evening, sliders }
 import ./progress { Progress }
-import ./rigs { mount, rig_of, solution }
+import ./rigs { mount, rig_of, solution, whole_day }
 import ./week { Weekday }
 
 with test_tabs
@@ -48,6 +48,30 @@ test "a tab that hasn't yet heard of another's lens doesn't take it down" {
   tab.type("Curve", "40")
   expect saved_by(tab).rig_for(:monday).mounts
     == [mount(:left_reader, 55, 24, -64, 40), mount(:right_reader, 77, 24, 0, 35)]
+}
+
+// A tab with Monday open, which hasn't heard that another has built and won Wednesday.
+fn behind_the_times() -> BrowserTab {
+  tab = open_with([rig_of(:monday, solution(:monday))])
+  day = whole_day(:wednesday, solution(:wednesday))
+  save_from_other_tab(tab, it => it.keep(day.rig), is_heard: false)
+  save_from_other_tab(tab, it => it.record(day), is_heard: false)
+  tab
+}
+
+test "finishing a day keeps a rig and a win that this tab hasn't heard of" {
+  set_time_limit(2m)
+  tab = behind_the_times()
+  run_to_evening(tab)
+  expect saved_by(tab).won == [:wednesday, :monday]
+  expect saved_by(tab).rig_for(:wednesday).mounts == solution(:wednesday)
+}
+
+test "turning to another day keeps a rig and a win that this tab hasn't heard of" {
+  tab = behind_the_times()
+  tab.click("Tue")
+  expect saved_by(tab).won == [:wednesday] and saved_by(tab).last_opened == :tuesday
+  expect saved_by(tab).rig_for(:wednesday).mounts == solution(:wednesday)
 }
 
 // A plain model of one day's work: every version of its rig, and which of them is up.
