@@ -42,7 +42,7 @@ It's written in Stet, whose pages are experimental. This one has been tried only
 - Only tested: that the check for room keeps the glass from touching, that a lens is given room whenever there is some, Undo, and saving in the browser, from one tab or two.
 
 **Nothing moves during the day.**
-- Proved: running a day never changes its rig or its earlier ticks. No control, key or drag reaches the code that saves a changed rig while that tab's day is running. That rests on Stet's experimental model of a page, and wouldn't notice if `diary.turn_to` or `diary.record` were changed to save an older week, or to write to the storage directly. Another tab may change the saved rig meanwhile, but the day has its own copy.
+- Proved: running a day never changes its rig or its earlier ticks. No control, key or drag reaches the code that saves a changed rig while that tab's day is running. That rests on Stet's experimental model of a page. Another tab may change the saved rig meanwhile, but the day has its own copy.
 - Only tested: that the controls are grayed out, that no lens stays in hand once the day starts, and that the page runs and paints the rig that you built.
 
 **A day is won** just when it has reached sunset with every order met, and no meter of thatch has reached its smoke point.
@@ -56,6 +56,10 @@ It's written in Stet, whose pages are experimental. This one has been tried only
 **Smoke is blamed on the lens whose removal would help most.** That's the mounted lens without which the least light would land on the meter where the roof first smoked, in that tick, with the other lenses left as they are. A tie goes to the lens at which the most of that spot's light last turned, and then to the first in that day's drawer. One lens is blamed even if the roof would still smoke without it.
 - Proved: that choice and its ties, by exact amounts, under the rig that was run.
 - Only tested: that the order of mounting makes no difference, and that the report's sentence and "Adjust" use that lens, as the sentence still does after the rig has changed. The replay frames the same lens.
+
+**A tab never erases what another has saved.**
+- Proved: finishing a day or turning to another changes no rig of the week that it's handed from the storage, and takes no win from it. Nothing else writes to the storage, but for a change to a rig.
+- Only tested: that each save starts from the newest week, even one that this tab hasn't heard of, and that a change to a rig is saved as that alone.
 
 Nothing that the page draws or prints is proved, and nor are the signs under the buildings. Page tests read back its figures, its charts and some of its pixels. The proofs are about calls that return: they don't show that the page never panics.
 

@@ -17,9 +17,11 @@ import ./workshop
 
 // Every handler, action and task has to keep a rig by `change_rig`, which a running day rules out.
 claim never uses Progress.keep except [diary.change_rig]
-claim never uses Storage.set except [diary.change_rig, diary.record, diary.turn_to]
 
-// Nor may one make a blank week, which it could save over the player's.
+// Anything else is saved by `note`, which leaves the saved rigs and wins.
+claim never uses Storage.set except [diary.change_rig, diary.note]
+
+// None of them may make a blank week, which it could save over the player's.
 claim never uses Progress.new except [diary.slot, Progress.is_untouched]
 
 view Page() {

@@ -19,13 +19,16 @@ live trail = @trails.get(@today)?.leading_to(@rig) else Trail(@rig)
 pub live can_undo = @trail.can_undo()
 pub live can_redo = @trail.can_redo()
 
+// Saves any change that isn't to a rig.
+fn note(change: pure fn(edit Progress)) { @slot.change(it => it.amend(change)) }
+
 pub fn turn_to(weekday: Weekday) {
   end_step()
   @today = weekday
-  @slot.change(it => it.last_opened = weekday)
+  note(it => it.last_opened = weekday)
 }
 
-pub fn record(day: Day) { @slot.change(it => it.record(day)) }
+pub fn record(day: Day) { note(it => it.record(day)) }
 
 pub fn end_step() {
   if edit @trails.get(@today) is some(steps) { steps.end_step() }

@@ -60,6 +60,15 @@ pub fn Progress.record(edit self, day: Day) {
   if day.is_won() and not @won.has(day.rig.weekday) { @won.push(day.rig.weekday) }
 }
 
+// Makes a change that leaves every rig and win. That's proved of each change that the page passes,
+// so none can put an older copy of the week in this one's place.
+pub fn Progress.amend(edit self, change: pure fn(edit Progress)) {
+  claim identical(@rigs, old @rigs)
+  claim every weekday in old @won { @won.has(weekday) }
+
+  change(edit self)
+}
+
 pub fn Progress.is_week_won(self) -> Bool {
   claim result == every weekday: Weekday { @won.has(weekday) }
 
