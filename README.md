@@ -17,10 +17,13 @@ Each day has its own Undo, which lasts until the page is reloaded or another tab
 
 It's written in Stet, whose pages are experimental. This one has been tried only in Chromium.
 
-## Questions for the owner
+## Blame and saves
 
-- **Should a damaged save be salvaged?** If any of it can't be read, the whole week starts afresh without a word, and the old text is kept in the browser as "progress.unread". The page never writes such a save itself. The alternative is to keep the wins and the sound rigs, and say so.
-- **Must a save outlast a crash of the browser?** One that's killed can lose its last minute. Stet has a sturdier area, but today's saves would have to be moved into it.
+- **Smoke is blamed on the lens whose removal would help most.** That's the mounted lens without which the least light would land on the meter where the roof first smoked, in that tick, with the other lenses left as they are. A tie goes to the lens at which the most of that spot's light last turned, and then to the first in that day's drawer. One lens is blamed even if the roof would still smoke without it. The report's sentence, the replay's framing and "Adjust" all use that lens, judged on the rig that was run.
+- **A damaged save is salvaged.** Every win that names a weekday is kept, and each day's first sound rig. A bad rig is dropped whole, and a day that's left with none starts as on a first visit, but keeps its win. The page opens on the saved day, or on Monday if that can't be read. Text that isn't a JSON object gives a fresh week. A tab that's already open goes by the same salvage, and not by what it showed before.
+- **The page says that it was damaged,** until that's dismissed or the page is reloaded, and names each day that had a bad rig and no sound one. A second rig for a day, or a saved day that can't be read, counts as damage too. Nothing is saved until the player's next change, so a reload before then finds the same damage again.
+- **The damaged text is kept** as "progress.unread" before it's saved over, or as "progress.unread.2" and so on if that holds an earlier one. The next save, from any tab, has all that was salvaged.
+- **Limits:** a browser that's killed can lose its last minute of saves. If two tabs save within a few milliseconds of each other, one change may be lost.
 
 ## The rules, and how each is kept
 
@@ -37,8 +40,8 @@ It's written in Stet, whose pages are experimental. This one has been tried only
 - Proved: an order's tally is exactly the sunlight that ended on its building, through that day's own rig, in the ticks within its hours, rounded down to whole warmth. It's never more than the sun sent in those hours. The order is met just when the tally is in the range that it asks for. A day skips no tick, counts none twice, and runs just as far as it's asked to.
 
 **Each lens is mounted once at most.**
-- Proved of every rig, as is that its lenses come from that day's drawer and pass the check for room. Mounting, moving or taking down a lens leaves the others as they were. Keeping one day's rig leaves the other days' rigs and the wins. None of the saved week's methods takes a win away, and no handler can call `Progress()` for a blank week to save over it.
-- Checked at run time: a saved rig, as it's read. The game starts afresh if one breaks these rules.
+- Proved of every rig, as is that its lenses come from that day's drawer and pass the check for room. Mounting, moving or taking down a lens leaves the others as they were. Keeping one day's rig leaves the other days' rigs and the wins. None of the saved week's methods takes a win away, and no handler can call `Progress()` for a blank week to save over it, except in salvaging a damaged save.
+- Checked at run time: a saved rig, as it's read. One that breaks these rules is dropped.
 - Only tested: that the check for room keeps the glass from touching, that a lens is given room whenever there is some, Undo, and saving in the browser, from one tab or two.
 
 **Nothing moves during the day.**
@@ -53,13 +56,17 @@ It's written in Stet, whose pages are experimental. This one has been tried only
 - Proved: each building's total, each ten-minute figure of its chart, and its thatch's peak are those of the day's readings, and the scale cuts off no figure. A peak is at the smoke point just if that roof smoked. Every roof that smoked is listed once, the earliest first, with its first smoky tick and its hottest meter.
 - Only tested: the headline.
 
-**Smoke is blamed on the lens whose removal would help most.** That's the mounted lens without which the least light would land on the meter where the roof first smoked, in that tick, with the other lenses left as they are. A tie goes to the lens at which the most of that spot's light last turned, and then to the first in that day's drawer. One lens is blamed even if the roof would still smoke without it.
-- Proved: that choice and its ties, by exact amounts, under the rig that was run.
-- Only tested: that the order of mounting makes no difference, and that the report's sentence and "Adjust" use that lens, as the sentence still does after the rig has changed. The replay frames the same lens.
+**The right lens is blamed.**
+- Proved: putting away any other one lens would leave at least as much light on the spot, and ties go as above, by exact amounts, under the day's own rig.
+- Only tested: that the order of mounting makes no difference, that the sentence and "Adjust" use that lens, and that the sentence stays the same once the rig has changed.
+
+**Damage to one rig or win costs no other.**
+- Proved: a save is salvaged just if it can't be read whole. Given the rigs and wins that were picked out of it, the week has all those wins and each day's first rig. No week has two rigs for a day.
+- Only tested: picking them out of the text, against a model of generated saves. So are the notice, "progress.unread", and that the salvage is what the page shows and saves.
 
 **A tab never erases what another has saved.**
-- Proved: finishing a day or turning to another changes no rig of the week that it's handed from the storage, and takes no win from it. Nothing else writes to the storage, but for a change to a rig.
-- Only tested: that each save starts from the newest week, even one that this tab hasn't heard of, and that a change to a rig is saved as that alone.
+- Proved: finishing a day or turning to another changes no rig of the week that `diary.save` hands it, and takes no win from it. Only those and a change to a rig can call `diary.save`, and nothing else writes to the storage.
+- Only tested: that `diary.save` starts from the newest week, even one that this tab hasn't heard of, and that a change to a rig is saved as that alone.
 
 Nothing that the page draws or prints is proved, and nor are the signs under the buildings. Page tests read back its figures, its charts and some of its pixels. The proofs are about calls that return: they don't show that the page never panics.
 
@@ -76,11 +83,11 @@ It's all in site/src.
 | | |
 |-|-|
 | The light | optics, arc, lens, town, sun, light, heat |
-| The game | order, week, rig, day, report, glance, grip, progress, trail |
+| The game | order, week, rig, day, report, glance, grip, progress, salvage, trail |
 | The page's state | diary (what's saved), workshop (building), daytime (running), keys |
 | The canvas | paint/ |
 | The markup | app, views/ |
 
 The first two rows have no vars or views. rigs.tests has a solution to each day, polygons.tests has the slow model of the light, and diary.tests has a model of saving and Undo.
 
-The page uses Stet's look, icons, dialog, tabs, toasts, tooltips, shortcuts, data_table and undo. It leaves out extra/zoomable, which pans by dragging, because here a drag moves a lens and the whole town has to stay in sight. The charts are SVG written by hand, since there's no part for them.
+The page uses Stet's look, icons, dialog, tabs, toasts, tooltips, shortcuts, data_table and undo. It leaves out extra/zoomable, which pans by dragging, because here a drag moves a lens and the whole town has to stay in sight. The notice of a damaged save is the look's alert and not a toast, which would cover "Run the day" for as long as it stayed. The charts are SVG written by hand, since there's no part for them.

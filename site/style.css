@@ -46,6 +46,9 @@ input[type="range"] { accent-color: var(--sun); }
 .tools { display: flex; }
 .won-mark { color: var(--sun); }
 
+.damage { display: flex; align-items: center; gap: 1rem; margin: 0 0 var(--gutter); }
+.damage p { flex: 1; }
+
 main > [role="tabpanel"] { margin: 0; padding: 0; }
 .table { display: grid; grid-template: auto 1fr / minmax(0, 1fr) 20rem; gap: var(--gutter); }
 .table > * { margin: 0; }

@@ -6,6 +6,7 @@ import ./daytime
 import ./diary
 import ./keys
 import ./progress { Progress }
+import ./salvage
 import ./views/bench { Bench }
 import ./views/evening { Evening }
 import ./views/help { Help }
@@ -19,10 +20,13 @@ import ./workshop
 claim never uses Progress.keep except [diary.change_rig]
 
 // Anything else is saved by `note`, which leaves the saved rigs and wins.
-claim never uses Storage.set except [diary.change_rig, diary.note]
+claim never uses diary.save except [diary.change_rig, diary.note]
+claim never uses Storage.set except [diary.save]
 
 // None of them may make a blank week, which it could save over the player's.
-claim never uses Progress.new except [diary.slot, Progress.is_untouched]
+claim never uses Progress.new except [diary.slot, salvage.of_damaged, Progress.is_untouched]
+claim never uses Progress.from_parts except [salvage.of_damaged]
+claim never uses salvage.of_damaged except [diary.salvaged, diary.look_for_damage]
 
 view Page() {
   <div class="game dark" on.keydown={keys.press(event, keys.anywhere)}>
@@ -31,6 +35,12 @@ view Page() {
       <Week/>
       <Tools/>
     </header>
+    if diary.notice is some(lost) {
+      <div class="alert warning damage">
+        <p role="alert">{salvage.notice(lost)}</p>
+        <button class="small" on.click={diary.dismiss_notice()}>"Dismiss"</button>
+      </div>
+    }
     <main>
       <tabs.Panel id="week">
         <div class="table">

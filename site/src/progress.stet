@@ -10,6 +10,8 @@ pub type Progress {
   pub readonly won: List<Weekday> = [],
   pub last_opened: Weekday = :monday,
 }
+  // No day has two rigs.
+  claim every weekday in Weekday.all { @rigs.count(rig => rig.weekday == weekday) <= 1 }
   // No method takes a win away, including one that's added later.
   claim every method {
     every weekday in old @won { @won.has(weekday) }
@@ -18,6 +20,19 @@ pub type Progress {
 pub Progress is Json
 
 pub fn Progress.new() -> Progress { Progress {} }
+
+pub fn Progress.from_parts(rigs: [Rig], won: [Weekday], last_opened: Weekday) -> Progress {
+  // Each day has the first of its rigs, or else starts as on a first visit.
+  claim every weekday: Weekday {
+    result.rig_for(weekday)
+      == (rigs.first_where(rig => rig.weekday == weekday) else first_rig(weekday))
+  }
+
+  claim result.won == won and result.last_opened == last_opened
+
+  firsts = Weekday.all.filter_map(weekday => rigs.first_where(rig => rig.weekday == weekday))
+  Progress { rigs: firsts, won, last_opened }
+}
 
 pub fn Progress.is_untouched(self) -> Bool { self == Progress() }
 

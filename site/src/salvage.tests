@@ -29,19 +29,21 @@ fn open_saved(text: Str?) -> BrowserTab {
   tab
 }
 
-fn notices(tab: BrowserTab) -> List<Text> { tab.texts(css("[data-kind=warning]")) }
+fn notices(tab: BrowserTab) -> List<Text> { tab.texts(css(".damage p")) }
 fn days_won(tab: BrowserTab) -> List<Text> { tab.texts(css("button:has(.won-mark)")) }
 
 test "one bad rig costs no other rig and no win, and the page says which was lost" with test_tabs {
   set_time_limit(2m)
   tab = open_saved(bad_tuesday)
   expect days_won(tab) == ["Mon", "Tue"]
+  tab.click("Monocle")
   expect tab.is_visible("One lens, two jobs") and sliders(tab) == "59 24 90 20"
   tab.type("Curve", "21")
   wait(1m)
   expect notices(tab) == ["{damaged} Tuesday's rig was lost."]
 
   tab.reload()
+  tab.click("Monocle")
   expect sliders(tab) == "59 24 90 21" and days_won(tab) == ["Mon", "Tue"]
   expect notices(tab).is_empty() and tab.stored(:local, "progress.unread") == bad_tuesday
   tab.click(css("button", showing: "Tue"))
@@ -51,6 +53,7 @@ test "one bad rig costs no other rig and no win, and the page says which was los
 test "a win that names no weekday costs nothing else" with test_tabs {
   tab = open_saved(save_of([wednesday], [`"monday"`, `"someday"`, `"friday"`], `"wednesday"`))
   expect days_won(tab) == ["Mon", "Fri"]
+  tab.click("Monocle")
   expect sliders(tab) == "59 24 90 20" and notices(tab) == [damaged]
 }
 
@@ -60,6 +63,86 @@ test "text that's cut short gives a fresh week and a notice, and no save gives n
   tab = open_saved(if is_saved { `{"rigs":[` } else { none })
   expect tab.is_visible("Bath and bread") and sliders(tab) == "42 25 -64 30"
   expect notices(tab) == if is_saved { [damaged] } else { [] }
+}
+
+test "a notice that's dismissed stays away, unless the save is damaged again" with test_tabs {
+  set_time_limit(2m)
+  tab = open_saved(bad_tuesday)
+  tab.click("Dismiss")
+  tab.click("Monocle")
+  tab.type("Curve", "21")
+  expect notices(tab).is_empty()
+  tab.store(:local, "progress", bad_tuesday)
+  expect notices(tab).size == 1 and sliders(tab) == "59 24 90 20"
+
+  // This gives the week that the tab saved last, which has to be saved again all the same.
+  tab.type("Curve", "21")
+  tab.reload()
+  tab.click("Monocle")
+  expect notices(tab).is_empty() and sliders(tab) == "59 24 90 21"
+}
+
+test "further damage adds to a notice that hasn't been dismissed" with test_tabs {
+  tab = open_saved(bad_tuesday)
+  tab.store(:local, "progress", `{"rigs":[{"weekday":"monday"}]}`)
+  expect notices(tab) == ["{damaged} Monday's and Tuesday's rigs were lost."]
+}
+
+test "two tabs that open a damaged save keep what was salvaged, and each other's changes"
+    with test_tabs {
+  set_time_limit(2m)
+  tab = open_saved(bad_tuesday)
+  other = open_tab("/")
+  other.click("Monocle")
+  other.type("Tilt", "80")
+  tab.click("Monocle")
+  tab.type("Curve", "21")
+  expect notices(tab).size == 1 and notices(other).size == 1
+  expect sliders(other) == "59 24 80 21" and days_won(other) == ["Mon", "Tue"]
+  expect tab.stored_keys(:local) == ["progress", "progress.unread"]
+}
+
+test "what a tab salvaged isn't saved over a sound save that it hasn't heard of" with test_tabs {
+  tab = open_saved(bad_tuesday)
+  tab.store(:local, "progress", save_of([], [`"friday"`], `"friday"`), is_heard: false)
+  tab.click("Thu")
+  expect tab.stored(:local, "progress") == save_of([], [`"friday"`], `"thursday"`)
+}
+
+test "while the storage is full, the damaged text stays, and changes build on the salvage"
+    with test_tabs {
+  tab = open_saved(each(bad_tuesday, save_of([wednesday], [], `"wednesday"`)))
+  tab.click("Monocle")
+  tab.store(:local, "progress", bad_tuesday, is_heard: false)
+  tab.set_storage_full(true)
+  tab.type("Curve", "21")
+  tab.type("Tilt", "80")
+  expect sliders(tab) == "59 24 80 21" and tab.stored(:local, "progress") == bad_tuesday
+
+  tab.set_storage_full(false)
+  tab.type("Height", "25")
+  tab.reload()
+  tab.click("Monocle")
+  expect sliders(tab) == "59 25 80 21" and days_won(tab) == ["Mon", "Tue"]
+  expect tab.stored(:local, "progress.unread") == bad_tuesday
+}
+
+test "text that isn't a JSON object gives a fresh week" {
+  text = each("", "null", "7", `"monday"`, "[{wednesday}]", `{"won":["monday"]`)
+  expect of_damaged(text) == Salvage { kept: Progress(), lost: [] }
+}
+
+test "a part that's of the wrong kind, repeated or very deep costs no other part" {
+  deep = "[".repeat(20_000) + "]".repeat(20_000)
+  bad = each(`"rigs":7`, `"won":{}`, `"won":[]`, `"last_opened":null`, "\"rigs\":[{deep}]")
+  found =
+    of_damaged("\{\"rigs\":[{wednesday}],\"won\":[\"friday\"],{bad}}") else panic("it's sound")
+  expect json.encode(found.kept) == save_of([wednesday], [`"friday"`], `"monday"`)
+}
+
+test "the notice lists every day whose rig was lost" {
+  expect notice([:friday, :monday, :tuesday, :friday])
+    == "{damaged} Monday's, Tuesday's and Friday's rigs were lost."
 }
 
 // JSON that's neither a rig nor a weekday.
@@ -210,11 +293,19 @@ test "whenever a save is damaged, the page says so, and its next save keeps all 
     if save.is_sound() {
       expect notices(tab).is_empty() and tab.stored(:local, "progress.unread") is none
     } else {
-      [notice] = notices(tab) else panic("there should be one notice")
-      expect Weekday.all.filter(weekday => notice.contains(weekday.label)) == save.lost_days()
+      [shown] = notices(tab) else panic("there should be one notice")
+      expect Weekday.all.filter(weekday => shown.contains(weekday.label)) == save.lost_days()
       expect tab.stored(:local, "progress.unread") == save.text()
       tab.click("Dismiss")
-      wait(1s)
     }
   }
+}
+
+test "damage to one rig or win costs no other, and lets in no bad rig" (save: Save) {
+  found = of_damaged(save.text())
+  kept = found?.kept else json.decode<Progress>(save.text())
+  save.check_kept(kept)
+  expect kept.last_opened == save.first_day()
+  expect found?.lost == if save.is_sound() { none } else { some(save.lost_days()) }
+  expect of_damaged(json.encode(kept)) is none
 }
