@@ -3,7 +3,7 @@
 A puzzle about lenses, drawn on a canvas. A giant has left a drawer of spectacles, and you mount them on poles so that the sun warms the bathhouse at dawn and the bakery at noon, without making any thatch smoke. There are six days to win, in any order, each with its own orders, drawer and weather.
 
 1. **Mount.** Pick a lens from the drawer. Drag it, its gold tilt handles and its blue curve knob, or use the sliders.
-2. **Aim.** Click an order to hold the sun in its hours, or slide the sun yourself.
+2. **Aim.** Click an order to hold the sun in its hours, or slide the sun yourself. The cards forecast each order and say what the selected lens is worth to it, and a chart shows where that lens's beam goes all day.
 3. **Run the day.** Nothing may move until sunset. The evening report then charts each building's warmth, and replays the moment when each roof began to smoke.
 
 "How to play" lists the keys. Your rigs and wins are saved in the browser.
@@ -16,6 +16,15 @@ Each day has its own Undo, which lasts until the page is reloaded or another tab
     stet release        # writes the site to site/dist
 
 It's written in Stet, whose pages are experimental. This one has been tried only in Chromium.
+
+## Looking ahead
+
+Three aids show while no day is running and the report is closed. They follow the rig on screen, including a lens in hand, wherever the sun is held. They win nothing, save nothing and add no step to Undo.
+
+- **A forecast** is the tally that a run of this rig would give an order, and is "On course", "Too cold" or "Too hot" by the order's range. The last run's tally is beside it for as long as that report can be opened. During a run and in the report, the cards have that run's tallies and verdicts instead. Smoke isn't forecast.
+- **The selected lens's worth** to an order is the forecast, less the forecast with just that lens put away, in whole figures. A shadow can make it negative.
+- **The chart** has a row for each building, all on one scale, of the light that met the selected lens's glass anywhere along its path. A ray counts once, at the energy with which it lands on a roof or wall. A row gives the day's warmth from that light, rounded down, and the start of its strongest tick, the earliest on a tie. Choosing the row holds the sun at the time that it shows. A row with under one warmth has no figures, and does nothing. With no mounted lens selected, there's no worth and no chart.
+- **The figures follow a change** within about three seconds, and neither a drag nor "Run the day" waits for them. Until then an earlier forecast or chart is dimmed and marked "Out of date", and the worth is hidden. Another day's figures, or another lens's, are never shown.
 
 ## Blame and saves
 
