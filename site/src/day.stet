@@ -223,7 +223,7 @@ spec fn sent_in_hours(order: Order, minute: Int) -> Int {
 }
 
 // The part of that which ends on the order's building, under this rig.
-spec fn landed_in_hours(order: Order, rig: Rig, minute: Int) -> Int {
+pub spec fn landed_in_hours(order: Order, rig: Rig, minute: Int) -> Int {
   if minute < order.from or minute + tick > order.until { return 0 }
   scene = Scene(rig.mounts)
   sun.rays_in_tick(minute).sum(ray => heat.energy_for(order.building, scene.trace(ray).landing))
