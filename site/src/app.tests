@@ -10,7 +10,8 @@ test "each day has its own drawer, orders and rig, which last through a reload" 
   set_up(tab, [mount(:left_reader, 20, 40, 10, 50)])
   tab.click("Tue")
   expect tab.texts(css(".drawer span")) == ["Left reader", "Right reader", "Smoked glass"]
-  expect tab.texts(css(".tally")) == ["0 of 580", "0 of 1,400", "0 of 350 to 600"]
+  expect tab.texts(css(".wanted"))
+    == ["Needs 580 or more", "Needs 1,400 or more", "Needs 350 to 600"]
   set_up(tab, [mount(:left_reader, 90, 25, -5, -30)])
 
   tab.reload()
@@ -45,7 +46,8 @@ test "turning to another day stops the one that's running" {
   tab.click("Run the day")
   tab.click("Wed")
   expect tab.is_visible("Run the day") and tab.is_enabled("Monocle")
-  expect tab.texts(css(".tally")) == ["0 of 540", "0 of 520"]
+  expect tab.texts(css(".wanted")) == ["Needs 540 or more", "Needs 520 or more"]
+  expect tab.count(css(".tally, .last-run")) == 0
 }
 
 test "a lens that's moved in another tab doesn't change a day that's running" {

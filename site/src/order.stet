@@ -21,7 +21,7 @@ pub fn Order.midpoint(self) -> Minute { (@from + @until) / 2 }
 pub fn Order.hours(self) -> Text { "{sun.clock(@from)}–{sun.clock(@until)}" }
 
 pub fn Order.wanted(self) -> Text {
-  most = @most else return @least.with_commas()
+  most = @most else return "{@least.with_commas()} or more"
   "{@least.with_commas()} to {most.with_commas()}"
 }
 
@@ -50,9 +50,15 @@ pub fn Order.verdict(self, readings: [Reading]) -> Verdict {
   claim (result == :met) == (@least <= warmth <= (@most else warmth))
   claim (result == :too_cold) == (warmth < @least)
 
-  delivered = @delivered(readings)
-  if delivered < @least { return :too_cold }
-  if @most is some(most) and delivered > most { :too_hot } else { :met }
+  @verdict_on(@delivered(readings))
+}
+
+pub fn Order.verdict_on(self, warmth: Int) -> Verdict {
+  claim (result == :met) == (@least <= warmth <= (@most else warmth))
+  claim (result == :too_cold) == (warmth < @least)
+
+  if warmth < @least { return :too_cold }
+  if @most is some(most) and warmth > most { :too_hot } else { :met }
 }
 
 // Nobody who sat in the cold through all their hours is told that their order was met, however hot

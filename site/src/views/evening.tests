@@ -6,7 +6,7 @@ import ../town { Building }
 
 with test_tabs
 
-const stale = "These results are from before your last change."
+const stale = "The last run is from before your last change."
 
 test "the report opens by itself at sunset, and can be read again" {
   set_time_limit(2m)

@@ -1,7 +1,8 @@
 // The day's puzzle: its story, its orders, and the button that runs it.
 import icons { Icon }
 import ../daytime
-import ../order { Order }
+import ../lookahead
+import ../order { Order, Verdict }
 import ../sun
 import ../workshop
 
@@ -20,14 +21,24 @@ pub view Orders() {
             disabled={daytime.is_running}
             on.click={workshop.hold_sun(order.midpoint())}
           >
-            <OrderCard order={order}/>
+            if lookahead.is_shown {
+              <ForecastCard order={order}/>
+            } else {
+              <OrderCard order={order}/>
+            }
           </button>
         </li>
       }
     </ul>
+    if lookahead.has_failed {
+      <p class="danger" role="alert">"The figures can't be worked out. Check your connection."</p>
+    }
     <Thatch/>
     if daytime.day is some(day) and day.rig != workshop.rig {
-      <p class="muted">"These results are from before your last change."</p>
+      <p class="muted">
+        if day.smokes().is_empty() { "The last run is" } else { "The last run and its smoke are" }
+        " from before your last change."
+      </p>
     }
     <details key={@weekday}><summary>"A hint"</summary><p>{@weekday.hint()}</p></details>
     <RunButtons/>
@@ -37,31 +48,67 @@ pub view Orders() {
 // An order, and how it stands in the latest run.
 pub view OrderCard(order: Order) {
   live delivered = if daytime.day is some(day) { order.delivered(day.readings) } else { 0 }
+
+  <Card order={order} warmth={@delivered}>
+    <span class="result">
+      <span>"Received " <b class="tally">{@delivered.with_commas()}</b></span>
+      if daytime.day is some(day) and day.minute() >= order.until {
+        <Standing verdict={order.verdict(day.readings)} if_met="Met"/>
+      }
+    </span>
+  </Card>
+}
+
+// An order, and how it would stand if the rig on screen were run.
+view ForecastCard(order: Order) {
+  live figure = lookahead.figure(order)
+  live warmth: Int? = match @figure {
+    :current(tally) | :out_of_date(tally) => tally
+    :unknown => none
+  }
+
+  <Card order={order} warmth={@warmth else 0} class.stale={@figure is not :current(_)}>
+    <span class="result">
+      <span>"Forecast " <b class="forecast">{@warmth?.with_commas() else "…"}</b></span>
+      match @figure {
+        :current(tally) => <Standing verdict={order.verdict_on(tally)} if_met="On course"/>
+        :out_of_date(_) => <i class="standing">"Out of date"</i>
+        :unknown => {}
+      }
+      if daytime.day is some(day) {
+        <span class="last-run muted">"Last run {order.delivered(day.readings).with_commas()}"</span>
+      }
+    </span>
+  </Card>
+}
+
+view Card(order: Order, warmth: Int, children: view(), ...span) {
   live full_scale = 1.25 * F64(order.most else order.least)
 
-  <span class="order for-{order.building.name}">
-    <strong>{order.building.label}</strong>
-    <span class="hours">{order.hours()}</span>
+  <span class="order for-{order.building.name}" ...>
+    <span class="heading">
+      <strong>{order.building.label}</strong>
+      <span class="wish muted">{order.wish}</span>
+      <span class="hours">{order.hours()}</span>
+    </span>
     <span class="gauge" aria-hidden="true">
-      <span class="fill" style.width="{min(100.0 * F64(@delivered) / @full_scale, 100.0)}%"></span>
+      <span class="fill" style.width="{min(100.0 * F64(warmth) / @full_scale, 100.0)}%"></span>
       <span class="mark" style.left="{100.0 * F64(order.least) / @full_scale}%"></span>
       if order.most is some(most) {
         <span class="mark" style.left="{100.0 * F64(most) / @full_scale}%"></span>
       }
     </span>
-    <span class="standing">
-      if daytime.day is some(day) and day.minute() >= order.until {
-        match order.verdict(day.readings) {
-          :met => <b class="success">"Met"</b>
-          :too_cold => <b class="danger">"Too cold"</b>
-          :too_hot => <b class="danger">"Too hot"</b>
-        }
-      } else {
-        <span class="muted">{order.wish}</span>
-      }
-    </span>
-    <span class="tally">"{@delivered.with_commas()} of {order.wanted()}"</span>
+    children()
+    <span class="wanted muted">"Needs {order.wanted()}"</span>
   </span>
+}
+
+view Standing(verdict: Verdict, if_met: Str) {
+  match verdict {
+    :met => <b class="standing success">{if_met}</b>
+    :too_cold => <b class="standing danger">"Too cold"</b>
+    :too_hot => <b class="standing danger">"Too hot"</b>
+  }
 }
 
 view Thatch() {
@@ -72,7 +119,8 @@ view Thatch() {
     <Icon name={icons.flame}/>
     <div>
       <p>
-        "{@weekday.weather} thatch smokes if {@weekday.smoke_point} suns of light linger on it."
+        "{@weekday.weather} thatch smokes if {@weekday.smoke_point} suns of light linger on it. "
+        "Smoke isn't forecast: only a run will tell."
       </p>
       <div role="status">
         for smoke in @smokes {

@@ -14,7 +14,8 @@ fn warmth(readings: [Reading], building: Building) -> Text {
 test "an order states its hours, and a click on it holds the sun in their middle" {
   tab = open_tab("/")
   expect tab.texts(css(".order .hours")) == ["06:30–07:30", "11:00–13:00"]
-  expect tab.texts(css(".tally")) == ["0 of 500", "0 of 1,300"]
+  expect tab.texts(css(".wish")) == ["Hot baths at dawn", "Ovens hot at noon"]
+  expect tab.texts(css(".wanted")) == ["Needs 500 or more", "Needs 1,300 or more"]
   tab.click(css("button", showing: "Bakery"))
   expect tab.texts(css("time")) == ["12:00"]
 }
@@ -39,10 +40,10 @@ test "each order fills during its own hours, whether the day is watched or skipp
   set_up(tab, solution(:monday))
   tab.click("Run the day")
   wait(5s)
-  expect tab.texts(css("aside .tally")) == ["{baths} of 500", "0 of 1,300"]
-  expect tab.texts(css("aside .standing")) == ["Met", "Ovens hot at noon"]
+  expect tab.texts(css("aside .tally")) == [baths, "0"]
+  expect tab.texts(css("aside .result")) == ["Received {baths} Met", "Received 0"]
   tab.click("Skip to evening")
-  expect tab.texts(css("aside .tally")) == ["{baths} of 500", "{bread} of 1,300"]
+  expect tab.texts(css("aside .tally")) == [baths, bread]
 }
 
 test "nothing can be moved while the day runs" {
@@ -70,7 +71,7 @@ test "a day that's stopped starts again from sunrise, with nothing carried over"
   tab.click("Run the day")
   wait(500ms)
   expect tab.texts(css("time"))[0] < "06:00"
-  expect tab.texts(css(".tally")) == ["0 of 500", "0 of 1,300"]
+  expect tab.texts(css(".tally")) == ["0", "0"]
 }
 
 test "the bare sun spoils the cream, and each gauge ends on the right side of its marks" {

@@ -1,0 +1,151 @@
+import test_tabs { BrowserTab, css, open_tab, wait }
+import ./lens { Mount }
+import ./player { open_with, point_at, run_to_evening }
+import ./rigs { mount, rig_of, solution }
+import ./week { Weekday }
+
+with test_tabs
+
+fn open_day(weekday: Weekday, mounts: [Mount]) -> BrowserTab {
+  tab = open_with([rig_of(weekday, mounts)])
+  tab.click(weekday.label.first_bytes(3))
+  settle()
+  tab
+}
+
+// The figures may take this long to follow a change.
+fn settle() { wait(3s) }
+
+// The forecasts that are shown as current.
+fn forecasts(tab: BrowserTab) -> List<Text> { tab.texts(css(".order:not(.stale) .forecast")) }
+
+fn results(tab: BrowserTab) -> List<Text> { tab.texts(css("aside .result")) }
+
+test "a first visit has forecasts, and saves nothing" {
+  tab = open_tab("/")
+  settle()
+  expect results(tab) == ["Forecast 388 Too cold", "Forecast 1,022 Too cold"]
+  expect tab.stored_keys(:local).is_empty() and tab.is_disabled("Undo")
+  tab.click("Put away")
+  settle()
+  expect forecasts(tab) == ["384", "1,022"]
+}
+
+test "a rig that's on course isn't won until it's run, wherever the sun is held" {
+  tab = open_day(:monday, solution(:monday))
+  saved = tab.stored(:local, "progress")
+  tab.type("Time of day", "1000")
+  expect results(tab) == ["Forecast 567 On course", "Forecast 1,458 On course"]
+  expect tab.count(css(".won-mark")) == 0 and tab.is_disabled("Report")
+  expect tab.stored(:local, "progress") == saved
+}
+
+test "the forecast gives way to a run and its report, and returns beside that run's tally" {
+  set_time_limit(2m)
+  tab = open_day(:monday, solution(:monday))
+  tab.click("Run the day")
+  expect results(tab) == ["Received 0", "Received 0"]
+  tab.click("Skip to evening")
+  tab.click("Back to the lenses")
+  tab.type("Curve", "50")
+  settle()
+  expect results(tab)
+    == ["Forecast 598 On course Last run 567", "Forecast 1,458 On course Last run 1,458"]
+
+  tab.click("Report")
+  expect tab.texts(css("dialog .result")) == ["Received 567 Met", "Received 1,458 Met"]
+  expect tab.count(css(".forecast")) == 0
+  tab.click("Back to the lenses")
+  tab.click("Undo")
+  settle()
+  expect forecasts(tab) == ["567", "1,458"]
+
+  tab.click("Run the day")
+  tab.click("Stop")
+  expect results(tab) == ["Forecast 567 On course", "Forecast 1,458 On course"]
+}
+
+test "the dairy is too hot without its shade, and its gauge is past the mark" {
+  tab = open_day(:tuesday, solution(:tuesday))
+  expect forecasts(tab) == ["732", "1,486", "438"]
+  expect tab.texts(css(".standing")) == ["On course", "On course", "On course"]
+  tab.click("Smoked glass")
+  tab.click("Put away")
+  settle()
+  expect forecasts(tab) == ["731", "1,439", "786"]
+  expect tab.texts(css(".standing")) == ["On course", "On course", "Too hot"]
+
+  // The bakery's gauge is full at 1,750.
+  (gauge, fill) =
+    (tab.bounding_box(css(".for-bakery .gauge")), tab.bounding_box(css(".for-bakery .fill")))
+  expect fill.width.is_near(gauge.width * 1439.0 / 1750.0, 0.5)
+}
+
+test "the forecasts follow a lens in hand, and come back when the drag is cancelled" {
+  set_time_limit(2m)
+  tab = open_day(:saturday, solution(:saturday))
+  expect forecasts(tab) == ["704", "1,417", "457", "904"]
+  point_at(tab, 57.0, 23.0)
+  tab.pointer_down()
+  point_at(tab, 10.0, 40.0)
+  expect forecasts(tab).is_empty() and tab.count(css(".standing", text: "Out of date")) == 4
+
+  settle()
+  var moved = rig_of(:saturday, solution(:saturday))
+  expect moved.put(mount(:left_reader, 10, 40, -74, 42))
+  readings = rigs.whole_day(:saturday, moved.mounts).readings
+  expect forecasts(tab)
+    == Weekday.saturday.orders().map(order => order.delivered(readings).with_commas())
+
+  tab.press("escape")
+  expect forecasts(tab).is_empty()
+  settle()
+  expect forecasts(tab) == ["704", "1,417", "457", "904"] and tab.is_disabled("Undo")
+}
+
+test "nothing foretells smoke, and what was listed is marked once the rig has changed" {
+  set_time_limit(2m)
+  tab = open_day(:monday, [
+    mount(:left_reader, 55, 24, -64, 35), mount(:right_reader, 77, 30, 0, 55),
+  ])
+  expect results(tab) == ["Forecast 699 On course", "Forecast 1,542 On course"]
+  expect tab.has_text(css(".thatch"), "Smoke isn't forecast: only a run will tell.")
+  expect tab.count(css(".thatch .danger")) == 0
+
+  run_to_evening(tab)
+  tab.click("Back to the lenses")
+  expect tab.is_visible("Inn: smoke at 13:18") and tab.count(css(".won-mark")) == 0
+  tab.type("Curve", "36")
+  expect tab.is_visible("The last run and its smoke are from before your last change.")
+}
+
+test "the forecasts follow another tab's save, and are never shown under another day" {
+  tab = open_day(:wednesday, solution(:wednesday))
+  expect forecasts(tab) == ["597", "560"]
+  other = open_tab("/")
+  other.click("Monocle")
+  other.type("Curve", "21")
+  expect forecasts(tab) != ["597", "560"]
+  settle()
+  expect forecasts(tab) == ["610", "572"]
+
+  tab.click("Monocle")
+  tab.type("Curve", "22")
+  tab.click("Tue")
+  always(
+    () => tab.texts(css(".forecast")) is ["…", "…", "…"] | ["384", "1,022", "903"],
+    () => settle(),
+  )
+  expect forecasts(tab) == ["384", "1,022", "903"]
+}
+
+test "a day can be run before its forecasts have come, and they come afterward" {
+  tab = open_day(:monday, solution(:monday))
+  tab.type("Curve", "50")
+  expect forecasts(tab).is_empty()
+  tab.press("r")
+  expect tab.is_visible("Stop")
+  tab.click("Stop")
+  settle()
+  expect forecasts(tab) == ["598", "1,458"]
+}
