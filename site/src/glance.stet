@@ -2,13 +2,12 @@
 import ./heat { Reading }
 import ./lens { Mount }
 import ./light { Scene }
-import ./sun { Minute, full_sun, sparks_per_warmth, tick }
+import ./sun { Minute, full_sun }
 import ./town { Building }
 import ./week { Weekday }
 
-// `pace` is what an open order would come to if this light held for all its hours. `glare` is the
-// light on the brightest meter of a thatch, in tenths of a sun.
-pub type Glance = nothing | pace(Int) | glare(tenths: Int, is_risky: Bool)
+// `glare` is the light on the brightest meter of a thatch, in tenths of a sun.
+pub type Glance = nothing | glare(tenths: Int, is_risky: Bool)
 
 // The bare sun stays under this, even on a slope that faces it.
 const least_glare = 20
@@ -20,13 +19,6 @@ pub fn at(weekday: Weekday, mounts: [Mount], minute: Minute) -> List<Glance> {
 }
 
 fn of_building(weekday: Weekday, reading: Reading, building: Building) -> Glance {
-  for order in weekday.orders() {
-    if order.building == building and order.is_open_at(reading.minute) {
-      ticks = (order.until - order.from) / tick
-      return :pace(reading.energy_of(building) * ticks / sparks_per_warmth)
-    }
-  }
-
   tenths = 10 * reading.thatch_heat(building) / full_sun
   if tenths < least_glare { :nothing } else { :glare(tenths, tenths >= 10 * weekday.smoke_point) }
 }

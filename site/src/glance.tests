@@ -1,11 +1,6 @@
 import ./rigs { mount }
 import ./sun { noon, sunrise, sunset }
 
-test "only an open order has a pace" {
-  // The bakery is 8 meters wide, and its order lasts 120 minutes.
-  expect at(:monday, [], noon - 1).filter(glance => glance != :nothing) == [:pace(960)]
-}
-
 test "the bare sun is never called a glare" {
   for minute in sunrise..=sunset by 10 {
     expect not at(:friday, [], minute).any(glance => glance is :glare(_, _))

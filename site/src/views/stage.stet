@@ -78,10 +78,8 @@ view Signs() {
         style.left="{whole_town.percent_across(building.middle())}%"
       >
         <span>{building.label}</span>
-        match @glances[Int(building)] {
-          :nothing => {}
-          :pace(warmth) => <small>"{warmth.with_commas()} at this rate"</small>
-          :glare(tenths, is_risky) => <small class.risky={is_risky}>{report.suns(tenths)}</small>
+        if @glances[Int(building)] is :glare(tenths, is_risky) {
+          <small class.risky={is_risky}>{report.suns(tenths)}</small>
         }
       </li>
     }

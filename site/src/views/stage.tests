@@ -82,12 +82,12 @@ test "a second finger is ignored, and an interrupted touch puts the lens back" {
   expect sliders(tab) == "90 30 0 30"
 }
 
-test "the signs give an open order's pace, and warn of a glare on thatch" {
+test "the signs warn of a glare on thatch, and give no figure for an open order" {
   tab = open_tab("/")
   tab.type("Time of day", "720")
   set_up(tab, [mount(:left_reader, 109, 32, 0, 60)])
-  expect tab.texts(css(".signs .for-bakery small")) == ["960 at this rate"]
-  expect tab.count(css(".signs small")) == 2 and tab.is_visible(css(".for-beekeeper .risky"))
+  expect tab.texts(css(".signs .for-bakery")) == ["Bakery"]
+  expect tab.count(css(".signs small")) == 1 and tab.is_visible(css(".for-beekeeper .risky"))
 }
 
 test "smoke is painted over a roof that has been scorched" {
