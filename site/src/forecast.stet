@@ -1,6 +1,7 @@
 // What a run of a rig would give each order, worked out from the order's hours alone.
 import ./day { Day, landed_in_hours, ticks_in_day }
 import ./heat { Reading }
+import ./lens { Lens }
 import ./light { Scene }
 import ./order { Order }
 import ./rig { Rig }
@@ -61,4 +62,18 @@ pub fn figure(newest: Forecast?, rig: Rig, order: Order) -> Figure {
   if made.rig.weekday != rig.weekday { return :unknown }
   index = rig.weekday.orders().find(order) else return :unknown
   if made.rig == rig { :current(made.tallies[index]) } else { :out_of_date(made.tallies[index]) }
+}
+
+// What a lens is worth to an order, once there are forecasts for the rig both with and without it.
+pub fn worth(whole: Forecast?, rest: Forecast?, rig: Rig, lens: Lens, order: Order) -> Int? {
+  claim if result is some(gain) {
+    gain == due_to(order, rig) - due_to(order, rig.without(lens))
+  }
+
+  claim (result is not none)
+    == (whole?.rig == rig and rest?.rig == rig.without(lens) and rig.weekday.orders().has(order))
+
+  :current(with_lens) = figure(whole, rig, order) else return none
+  :current(without_lens) = figure(rest, rig.without(lens), order) else return none
+  with_lens - without_lens
 }

@@ -8,33 +8,51 @@ import ./workshop
 // While a day runs, and in its report, the page shows that run instead.
 pub live is_shown = not daytime.is_running and not daytime.shows_report
 
-var newest: Forecast? = none
+// The selected lens, if it's mounted.
+pub live lens = workshop.selected_mount?.lens
+
+// Dragging the selected lens leaves this as it is, so its forecast isn't made again.
+live rest_of_rig = @lens.map(chosen => workshop.rig.without(chosen))
+
+// The newest that have been made, which may be for an earlier rig or another lens.
+var whole: Forecast? = none
+var rest: Forecast? = none
 
 // Whether the worker's script couldn't be loaded. The next change tries again.
 pub var has_failed = false
 
-live lacks_forecast = @newest?.rig != workshop.rig
-live is_behind = @is_shown and @lacks_forecast
+live lacks_whole = @is_shown and @whole?.rig != workshop.rig
+live lacks_rest = @is_shown and @lens is not none and @rest?.rig != @rest_of_rig
 
-pub fn figure(order: Order) -> Figure { forecast.figure(@newest, workshop.rig, order) }
+pub fn figure(order: Order) -> Figure { forecast.figure(@whole, workshop.rig, order) }
+
+pub fn worth(order: Order) -> Int? {
+  forecast.worth(@whole, @rest, workshop.rig, try @lens, order)
+}
 
 task follow {
-  restart on workshop.rig, @is_shown
+  restart on workshop.rig, @lens, @is_shown
 
   catch_up()
 }
 
-// A change doesn't stop the job in hand, so the figures keep coming during a long drag.
+// A change doesn't stop the job in hand, so the figures keep coming during a long drag. But what
+// that job makes is dropped if Undo has meanwhile made the last figures right again.
 action catch_up() {
   skip if running
 
   @has_failed = false
-  while @is_behind {
-    rig = workshop.rig
-    made = await worker.run(() => Forecast(rig)) else return give_up()
+  while @lacks_whole or @lacks_rest {
+    if @lacks_whole {
+      rig = workshop.rig
+      made = await worker.run(() => Forecast(rig)) else return give_up()
+      if @lacks_whole { @whole = made }
+    }
 
-    // Undo may have brought back the rig that the last forecast was for.
-    if @lacks_forecast { @newest = made }
+    if @lacks_rest and @rest_of_rig is some(rig) {
+      made = await worker.run(() => Forecast(rig)) else return give_up()
+      if @lacks_rest { @rest = made }
+    }
   }
 }
 

@@ -20,15 +20,17 @@ fn settle() { wait(3s) }
 fn forecasts(tab: BrowserTab) -> List<Text> { tab.texts(css(".order:not(.stale) .forecast")) }
 
 fn results(tab: BrowserTab) -> List<Text> { tab.texts(css("aside .result")) }
+fn worths(tab: BrowserTab) -> List<Text> { tab.texts(css(".worth b")) }
 
 test "a first visit has forecasts, and saves nothing" {
   tab = open_tab("/")
   settle()
   expect results(tab) == ["Forecast 388 Too cold", "Forecast 1,022 Too cold"]
+  expect tab.texts(css(".worth")) == ["Left reader +4", "Left reader 0"]
   expect tab.stored_keys(:local).is_empty() and tab.is_disabled("Undo")
   tab.click("Put away")
   settle()
-  expect forecasts(tab) == ["384", "1,022"]
+  expect forecasts(tab) == ["384", "1,022"] and tab.count(css(".worth")) == 0
 }
 
 test "a rig that's on course isn't won until it's run, wherever the sun is held" {
@@ -54,7 +56,7 @@ test "the forecast gives way to a run and its report, and returns beside that ru
 
   tab.click("Report")
   expect tab.texts(css("dialog .result")) == ["Received 567 Met", "Received 1,458 Met"]
-  expect tab.count(css(".forecast")) == 0
+  expect tab.count(css(".forecast, .worth")) == 0
   tab.click("Back to the lenses")
   tab.click("Undo")
   settle()
@@ -70,6 +72,8 @@ test "the dairy is too hot without its shade, and its gauge is past the mark" {
   expect forecasts(tab) == ["732", "1,486", "438"]
   expect tab.texts(css(".standing")) == ["On course", "On course", "On course"]
   tab.click("Smoked glass")
+  settle()
+  expect worths(tab) == ["+1", "+47", "-348"]
   tab.click("Put away")
   settle()
   expect forecasts(tab) == ["731", "1,439", "786"]
@@ -148,4 +152,32 @@ test "a day can be run before its forecasts have come, and they come afterward" 
   tab.click("Stop")
   settle()
   expect forecasts(tab) == ["598", "1,458"]
+}
+
+test "the worth is that of the lens that's selected now, on the rig as it is now" {
+  tab = open_day(:monday, solution(:monday))
+  expect tab.texts(css(".worth")) == ["Left reader +210", "Left reader 0"]
+  tab.click("Right reader")
+  expect tab.texts(css(".worth")) == ["Right reader …", "Right reader …"]
+  expect forecasts(tab) == ["567", "1,458"]
+  settle()
+  expect tab.texts(css(".worth")) == ["Right reader -126", "Right reader +436"]
+
+  tab.click("Left reader")
+  settle()
+  tab.type("Curve", "50")
+  expect worths(tab) == ["…", "…"]
+  settle()
+  expect worths(tab) == ["+241", "0"]
+}
+
+test "each of Saturday's lenses has its own worth" {
+  set_time_limit(2m)
+  tab = open_day(:saturday, solution(:saturday))
+  tab.click("Monocle")
+  settle()
+  expect worths(tab) == ["0", "-233", "-55", "-28"]
+  tab.click("East half-moon")
+  settle()
+  expect worths(tab) == ["0", "+568", "0", "+314"]
 }

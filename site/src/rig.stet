@@ -65,6 +65,14 @@ pub fn Rig.take_down(edit self, lens: Lens) {
   if @mounts.find_where(mount => mount.lens == lens) is some(index) { _ = @mounts.remove(index) }
 }
 
+pub fn Rig.without(take self, lens: Lens) -> Rig {
+  claim result.weekday == old @weekday
+  claim result.mounts == (old @mounts).filter(mount => mount.lens != lens)
+
+  @take_down(lens)
+  self
+}
+
 // The same mount at the nearest spot that has room for it, if there's any.
 pub fn Rig.nearest_room(self, wanted: Mount) -> Mount? {
   claim if @obstacle(wanted) is none { result == wanted }

@@ -27,7 +27,8 @@ li button:enabled:hover { background: #fff1; }
 .order strong { color: var(--building); font-size: 0.9rem; }
 .wish { font-size: 0.75rem; white-space: normal; }
 .hours, .last-run { margin-inline-start: auto; }
-.wanted { grid-area: 4 / 1; }
+.wanted { grid-area: 4 / 1; white-space: nowrap; }
+.worth { grid-area: 4 / 2; text-align: end; }
 .stale :is(.forecast, .fill) { opacity: 0.45; }
 
 /* In the report, the tally and the range share a line. */

@@ -79,7 +79,16 @@ view ForecastCard(order: Order) {
         <span class="last-run muted">"Last run {order.delivered(day.readings).with_commas()}"</span>
       }
     </span>
+    if lookahead.lens is some(lens) {
+      <span class="worth">
+        "{lens.label} " <b>{lookahead.worth(order).map(signed) else "…"}</b>
+      </span>
+    }
   </Card>
+}
+
+fn signed(gain: Int) -> Text {
+  if gain > 0 { "+{gain.with_commas()}" } else { gain.with_commas() }
 }
 
 view Card(order: Order, warmth: Int, children: view(), ...span) {
@@ -98,8 +107,8 @@ view Card(order: Order, warmth: Int, children: view(), ...span) {
         <span class="mark" style.left="{100.0 * F64(most) / @full_scale}%"></span>
       }
     </span>
-    children()
     <span class="wanted muted">"Needs {order.wanted()}"</span>
+    children()
   </span>
 }
 
