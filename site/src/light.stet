@@ -170,8 +170,8 @@ fn cross_face(ray: Ray, point: Vector, outward: Normal, lens: Lens) -> Ray {
   Ray { origin: point, heading, energy }
 }
 
-// A straight stretch of a ray's path.
-pub data Leg { from: Vector, heading: Heading, to: Vector, energy: Sparks }
+// A straight stretch of a ray's path, and the surface that it ends on.
+pub data Leg { from: Vector, heading: Heading, to: Vector, energy: Sparks, surface: Surface }
 
 // Where a path ends, with how much energy, and the last lens that it met.
 pub data Landing { surface: Surface, point: Vector, energy: Sparks, lens: Lens? }
@@ -211,6 +211,7 @@ pub fn Scene.trace(self, sunbeam: Ray) -> Trace {
   claim result.legs.first() is some(first)
     and identical((first.from, first.heading), (sunbeam.origin, sunbeam.heading))
   claim every leg in result.legs { @is_straight(leg) }
+  claim every leg in result.legs { leg.surface == @hit_by(leg).surface }
 
   // It turns only at a face, and there by that face's slope and that lens's glass.
   claim every i in 1..result.legs.size { @is_joined(result.legs[i - 1], result.legs[i]) }
@@ -227,7 +228,14 @@ pub fn Scene.trace(self, sunbeam: Ray) -> Trace {
   loop {
     hit = @first_hit(ray)
     point = ray.origin + ray.heading * hit.distance
-    legs.push(Leg { from: ray.origin, heading: ray.heading, to: point, energy: ray.energy })
+    legs.push(Leg {
+      from: ray.origin,
+      heading: ray.heading,
+      to: point,
+      energy: ray.energy,
+      surface: hit.surface,
+    })
+
     if hit.surface is :face(lens) and legs.size < most_legs {
       ray = cross_face(ray, point, hit.outward, lens)
       last_lens = lens
