@@ -37,7 +37,7 @@ input[type="range"] { accent-color: var(--sun); }
 .for-laundry { --building: #86bcff; }
 
 /* The page is no wider than lets the picture and the bench fit in the window's height. */
-.game { max-width: max(64rem, 190dvh - 14.5rem); margin-inline: auto; padding: 0 1rem var(--gutter); }
+.game { max-width: max(64rem, 190dvh - 17.5rem); margin-inline: auto; padding: 0 1rem var(--gutter); }
 
 .masthead { display: flex; flex-wrap: wrap; align-items: center; gap: 0.4rem 1rem; padding-block: 0.6rem; }
 .masthead h1 { display: flex; flex: 1; align-items: center; gap: 0.6rem; font-size: 1.35rem; white-space: nowrap; }
@@ -53,6 +53,9 @@ main > [role="tabpanel"] { margin: 0; padding: 0; }
 .table { display: grid; grid-template: auto 1fr / minmax(0, 1fr) 20rem; gap: var(--gutter); }
 .table > * { margin: 0; }
 .table > aside { grid-area: 1 / 2 / span 2; }
+.under { display: flex; flex-wrap: wrap; align-content: start; gap: var(--gutter); }
+.under > fieldset { flex: 1 1 30rem; }
+.under > section { flex: 3 1 21rem; }
 .panel { border-radius: var(--radius); background: var(--panel); }
 .scene { overflow: hidden; }
 

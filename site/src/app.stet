@@ -13,6 +13,7 @@ import ./views/help { Help }
 import ./views/orders { Orders }
 import ./views/stage { Stage }
 import ./views/sundial { Sundial }
+import ./views/sweep { Sweep }
 import ./week { Weekday }
 import ./workshop
 
@@ -45,7 +46,7 @@ view Page() {
       <tabs.Panel id="week">
         <div class="table">
           <div class="panel scene"><Stage/><Sundial/></div>
-          <Bench/>
+          <div class="under"><Bench/><Sweep/></div>
           <Orders/>
         </div>
       </tabs.Panel>

@@ -1,5 +1,6 @@
 // The state of the aids to aiming. They take too long for a frame, so a worker makes them.
 import worker
+import ./beam { Beam }
 import ./daytime
 import ./forecast { Figure, Forecast }
 import ./order { Order }
@@ -17,10 +18,21 @@ live rest_of_rig = @lens.map(chosen => workshop.rig.without(chosen))
 // The newest that have been made, which may be for an earlier rig or another lens.
 var whole: Forecast? = none
 var rest: Forecast? = none
+var traced: Beam? = none
 
 // Whether the worker's script couldn't be loaded. The next change tries again.
 pub var has_failed = false
 
+// The chart may be of an earlier rig, but never of another day or another lens.
+pub live beam: Beam? = if @traced?.lens == @lens and @traced?.rig.weekday == workshop.rig.weekday {
+  @traced
+} else {
+  none
+}
+
+pub live is_beam_current = @beam?.rig == workshop.rig
+
+live lacks_beam = @is_shown and @lens is not none and not @is_beam_current
 live lacks_whole = @is_shown and @whole?.rig != workshop.rig
 live lacks_rest = @is_shown and @lens is not none and @rest?.rig != @rest_of_rig
 
@@ -42,7 +54,7 @@ action catch_up() {
   skip if running
 
   @has_failed = false
-  while @lacks_whole or @lacks_rest {
+  while @lacks_whole or @lacks_rest or @lacks_beam {
     if @lacks_whole {
       rig = workshop.rig
       made = await worker.run(() => Forecast(rig)) else return give_up()
@@ -52,6 +64,12 @@ action catch_up() {
     if @lacks_rest and @rest_of_rig is some(rig) {
       made = await worker.run(() => Forecast(rig)) else return give_up()
       if @lacks_rest { @rest = made }
+    }
+
+    if @lacks_beam and @lens is some(lens) {
+      rig = workshop.rig
+      made = await worker.run(() => Beam(rig, lens)) else return give_up()
+      if @lacks_beam { @traced = made }
     }
   }
 }

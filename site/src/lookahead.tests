@@ -1,20 +1,9 @@
-import test_tabs { BrowserTab, css, open_tab, wait }
-import ./lens { Mount }
-import ./player { open_with, point_at, run_to_evening }
+import test_tabs { BrowserTab, css, open_tab }
+import ./player { open_day, point_at, run_to_evening, settle }
 import ./rigs { mount, rig_of, solution }
 import ./week { Weekday }
 
 with test_tabs
-
-fn open_day(weekday: Weekday, mounts: [Mount]) -> BrowserTab {
-  tab = open_with([rig_of(weekday, mounts)])
-  tab.click(weekday.label.first_bytes(3))
-  settle()
-  tab
-}
-
-// The figures may take this long to follow a change.
-fn settle() { wait(3s) }
 
 // The forecasts that are shown as current.
 fn forecasts(tab: BrowserTab) -> List<Text> { tab.texts(css(".order:not(.stale) .forecast")) }
@@ -23,6 +12,7 @@ fn results(tab: BrowserTab) -> List<Text> { tab.texts(css("aside .result")) }
 fn worths(tab: BrowserTab) -> List<Text> { tab.texts(css(".worth b")) }
 
 test "a first visit has forecasts, and saves nothing" {
+  set_time_limit(2m)
   tab = open_tab("/")
   settle()
   expect results(tab) == ["Forecast 388 Too cold", "Forecast 1,022 Too cold"]
@@ -34,6 +24,7 @@ test "a first visit has forecasts, and saves nothing" {
 }
 
 test "a rig that's on course isn't won until it's run, wherever the sun is held" {
+  set_time_limit(2m)
   tab = open_day(:monday, solution(:monday))
   saved = tab.stored(:local, "progress")
   tab.type("Time of day", "1000")
@@ -68,6 +59,7 @@ test "the forecast gives way to a run and its report, and returns beside that ru
 }
 
 test "the dairy is too hot without its shade, and its gauge is past the mark" {
+  set_time_limit(2m)
   tab = open_day(:tuesday, solution(:tuesday))
   expect forecasts(tab) == ["732", "1,486", "438"]
   expect tab.texts(css(".standing")) == ["On course", "On course", "On course"]
@@ -124,6 +116,7 @@ test "nothing foretells smoke, and what was listed is marked once the rig has ch
 }
 
 test "the forecasts follow another tab's save, and are never shown under another day" {
+  set_time_limit(2m)
   tab = open_day(:wednesday, solution(:wednesday))
   expect forecasts(tab) == ["597", "560"]
   other = open_tab("/")
@@ -144,6 +137,7 @@ test "the forecasts follow another tab's save, and are never shown under another
 }
 
 test "a day can be run before its forecasts have come, and they come afterward" {
+  set_time_limit(2m)
   tab = open_day(:monday, solution(:monday))
   tab.type("Curve", "50")
   expect forecasts(tab).is_empty()
@@ -155,6 +149,7 @@ test "a day can be run before its forecasts have come, and they come afterward" 
 }
 
 test "the worth is that of the lens that's selected now, on the rig as it is now" {
+  set_time_limit(2m)
   tab = open_day(:monday, solution(:monday))
   expect tab.texts(css(".worth")) == ["Left reader +210", "Left reader 0"]
   tab.click("Right reader")

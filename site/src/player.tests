@@ -1,9 +1,11 @@
 // What a player does and sees, for the page tests to share. Positions are in the town's meters.
 import json
-import test_tabs { BrowserTab, TestColor, css, open_blank_tab }
+import test_tabs { BrowserTab, TestColor, css, open_blank_tab, wait }
 import ./lens { Mount }
 import ./progress { Progress }
 import ./rig { Rig }
+import ./rigs { rig_of }
+import ./week { Weekday }
 
 // Opens the page for someone who built these rigs on an earlier visit.
 pub fn open_with(rigs: [Rig]) -> BrowserTab {
@@ -16,6 +18,17 @@ pub fn open_with(rigs: [Rig]) -> BrowserTab {
   tab.set_frame_rate(4)
   tab
 }
+
+// Opens a day with these lenses up, and waits for its figures.
+pub fn open_day(weekday: Weekday, mounts: [Mount]) -> BrowserTab {
+  tab = open_with([rig_of(weekday, mounts)])
+  tab.click(weekday.label.first_bytes(3))
+  settle()
+  tab
+}
+
+// The figures may take this long to follow a change.
+pub fn settle() { wait(3s) }
 
 pub fn on_canvas(tab: BrowserTab, x: F64, y: F64) -> (F64, F64) {
   scale = tab.bounding_box(css("#town")).width / 126.0

@@ -3,7 +3,7 @@
   grid-template-columns: minmax(0, 2fr) minmax(0, 3fr);
   gap: var(--gutter);
   min-width: 0;
-  height: 100%;
+  container-type: inline-size;
   margin: 0;
   padding: 0;
   border: 0;
@@ -56,6 +56,17 @@ header button { margin-inline-start: auto; }
 
 .slider { display: flex; flex-wrap: wrap; justify-content: space-between; font-size: 0.85rem; }
 .slider input { width: 100%; }
+
+/* Beside the chart, the bench is narrow and has no height to spare. */
+@media (width >= 44rem) {
+  @container (width < 41rem) {
+    .drawer button { flex-basis: 50%; font-size: 0.72rem; white-space: nowrap; }
+    .drawer svg { height: 3rem; }
+    .drawer:has(> :nth-child(4)) svg { height: 1.5rem; }
+    .controls { grid-template-columns: minmax(0, 1fr); gap: 0; padding: 0 0.8rem; line-height: 1.2; }
+    header small { order: 1; width: 100%; margin-bottom: 0.3rem; }
+  }
+}
 
 @media (width < 44rem) {
   .bench, .controls { grid-template-columns: minmax(0, 1fr); }

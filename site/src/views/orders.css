@@ -48,7 +48,7 @@ details p { margin-top: 0.3rem; }
 .run button { min-width: 5rem; min-height: 2.9rem; font-size: 1rem; }
 .run .primary { flex: 1; font-weight: 700; }
 
-/* Where the town and the cards are in sight, so are the buttons, even under a long list of smoke. */
-@media (width >= 60rem) and (height >= 40rem) {
+/* If the window is tall enough for the town, the buttons stay in sight, even under a list of smoke. */
+@media (width >= 60rem) and (height >= 30rem) {
   .run { position: sticky; bottom: 0; margin-bottom: -0.5rem; padding-block: 0.5rem; background: var(--panel); }
 }

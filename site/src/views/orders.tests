@@ -16,7 +16,7 @@ test "an order states its hours, and a click on it holds the sun in their middle
   expect tab.texts(css(".order .hours")) == ["06:30–07:30", "11:00–13:00"]
   expect tab.texts(css(".wish")) == ["Hot baths at dawn", "Ovens hot at noon"]
   expect tab.texts(css(".wanted")) == ["Needs 500 or more", "Needs 1,300 or more"]
-  tab.click(css("button", showing: "Bakery"))
+  tab.click(css("aside button", showing: "Bakery"))
   expect tab.texts(css("time")) == ["12:00"]
 }
 

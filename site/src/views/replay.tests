@@ -52,7 +52,7 @@ test "Adjust goes back to the lens that did it, with the sun where it was" {
   set_time_limit(2m)
   tab = after_day(scorcher())
   tab.click("Adjust at 09:00")
-  expect tab.texts(css("time")) == ["09:00"] and tab.texts(css("h3")) == ["Left reader"]
+  expect tab.texts(css("time")) == ["09:00"] and tab.texts(css(".controls h3")) == ["Left reader"]
   expect tab.is_visible("Inn: smoke at 09:00")
 }
 
@@ -84,7 +84,7 @@ test "the report and Adjust name the lens that focused the light, even once it's
   run_to_evening(tab)
   expect tab.texts(css(".blame")) == [blame]
   tab.click("Adjust at 09:28")
-  expect tab.texts(css("h3")) == ["Right reader"]
+  expect tab.texts(css(".controls h3")) == ["Right reader"]
   expect tab.texts(css(".signs .for-beekeeper small")) == ["7.3 suns"]
 
   tab.click("Put away")
