@@ -1,4 +1,4 @@
-.help { width: 48rem; max-width: calc(100vw - 1.5rem); }
+.help { width: 56rem; max-width: calc(100vw - 1.5rem); }
 h2 { font-size: 1.5rem; }
 b { color: var(--sun); }
 

@@ -16,7 +16,19 @@ pub view Help(on.close) {
         </p>
         <p>
           <b>"Aim. "</b>
-          "Click an order to hold the sun in its hours, or slide the sun yourself. Watch where the beams go for the rest of the day, too."
+          "Click an order to hold the sun in its hours, or slide the sun yourself."
+        </p>
+        <p>
+          <b>"The forecast "</b>
+          "on each card is the tally that a run of this rig would give. It takes a moment to follow a change. Smoke isn't forecast, so only a run will tell."
+        </p>
+        <p>
+          <b>"A lens's worth "</b>
+          "is on each card while it's selected. That's the forecast, less the forecast with that lens put away, so a shadow is worth less than nothing."
+        </p>
+        <p>
+          <b>"The chart "</b>
+          "shows where the light that meets the selected lens lands, all day. Each row has a building's warmth from that light, and when it peaks. Choose the row to hold the sun there."
         </p>
         <p>
           <b>"Run. "</b>
