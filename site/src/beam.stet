@@ -25,9 +25,14 @@ fn light_in_tick(rig: Rig, lens: Lens, minute: Int) -> List<Sparks> {
     result[Int(building)] == credit_in_tick(rig, lens, building, minute)
   }
 
-  scene = Scene(rig.mounts)
+  (scene, rays) = (Scene(rig.mounts), sun.rays_in_tick(minute))
   var energy: List<Sparks> = List.filled(building_count, 0)
-  for ray in sun.rays_in_tick(minute) {
+  for at, ray in rays {
+    invariant energy.size == building_count
+    invariant every lit: Building {
+      energy[Int(lit)] == rays[..at].sum(it => credit(scene.trace(it), lens, lit))
+    }
+
     path = scene.trace(ray)
     building = path.landing.surface.building() else continue
     if path.legs.any(leg => leg.surface == :face(lens)) {

@@ -2,6 +2,7 @@
 import worker
 import ./beam { Beam }
 import ./daytime
+import ./diary
 import ./forecast { Figure, Forecast }
 import ./order { Order }
 import ./workshop
@@ -52,6 +53,10 @@ task follow {
 // that job makes is dropped if Undo has meanwhile made the last figures right again.
 action catch_up() {
   skip if running
+
+  // Looking ahead wins nothing, saves nothing and adds no step to Undo.
+  claim never uses diary.save
+  claim never uses diary.end_step
 
   @has_failed = false
   while @lacks_whole or @lacks_rest or @lacks_beam {

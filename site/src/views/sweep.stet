@@ -3,6 +3,7 @@ import fields
 import icons { Icon }
 import extra/data_table
 import ../beam { Figures, Row }
+import ../diary
 import ../lens { Lens }
 import ../lookahead
 import ../sun { sunrise, sunset, tick }
@@ -86,6 +87,9 @@ view Axis() {
 
 // The button covers its whole row.
 view Name(line: Line) {
+  claim never uses diary.save
+  claim never uses diary.end_step
+
   <button
     class="plain row-link"
     disabled={line.figures is none}
