@@ -1,4 +1,4 @@
-import test_tabs { BrowserTab, css, open_tab }
+import test_tabs { BrowserTab, css, open_tab, wait }
 import ./player { open_day, point_at, run_to_evening, settle }
 import ./rigs { mount, rig_of, solution }
 import ./week { Weekday }
@@ -175,4 +175,25 @@ test "each of Saturday's lenses has its own worth" {
   tab.click("East half-moon")
   settle()
   expect worths(tab) == ["0", "+568", "0", "+314"]
+}
+
+// In a test, each of the worker's jobs takes 10 ms.
+test "the figures keep coming while the changes do, but aren't called current" {
+  set_time_limit(2m)
+  tab = open_day(:monday, solution(:monday))
+  for curve in 50..55 {
+    tab.type("Curve", "{curve}")
+    wait(4ms)
+    expect forecasts(tab).is_empty()
+  }
+
+  expect tab.texts(css(".forecast")) == ["598", "1,458"]
+}
+
+test "a job that Undo has overtaken doesn't replace figures that are right" {
+  set_time_limit(2m)
+  tab = open_day(:monday, solution(:monday))
+  tab.type("Curve", "50")
+  tab.press("ctrl+z")
+  always(() => forecasts(tab) == ["567", "1,458"], () => settle())
 }
