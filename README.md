@@ -25,6 +25,7 @@ Three aids show while no day is running and the report is closed. They follow th
 - **The selected lens's worth** to an order is the forecast, less the forecast with just that lens put away, in whole figures. A shadow can make it negative.
 - **The chart** has a row for each building, all on one scale, of the light that met the selected lens's glass anywhere along its path. A ray counts once, at the energy with which it lands on a roof or wall. A row gives the day's warmth from that light, rounded down, and the start of its strongest tick, the earliest on a tie. Choosing the row holds the sun at the time that it shows. A row with under one warmth has no figures, and does nothing. With no mounted lens selected, there's no worth and no chart.
 - **The figures follow a change** within about three seconds, and neither a drag nor "Run the day" waits for them. Until then an earlier forecast or chart is dimmed and marked "Out of date", and the worth is hidden. Another day's figures, or another lens's, are never shown.
+- **Limits:** the figures are made in a Web Worker. If its script can't be loaded, the page says so and tries again at the next change, and the game plays as usual. In a window that's too small for the chart to stand beside the sliders, it goes under them.
 
 ## Blame and saves
 
@@ -65,6 +66,18 @@ Three aids show while no day is running and the report is closed. They follow th
 - Proved: each building's total, each ten-minute figure of its chart, and its thatch's peak are those of the day's readings, and the scale cuts off no figure. A peak is at the smoke point just if that roof smoked. Every roof that smoked is listed once, the earliest first, with its first smoky tick and its hottest meter.
 - Only tested: the headline.
 
+**A forecast that's shown as current is what a run would give.**
+- Proved: a figure is called current just when it was made for the rig that it's asked about, and it's then exactly the tally of any whole day's run of that rig. A worth is the difference of two such tallies, with and without that lens. The verdict goes by the same range as a run's.
+- Only tested: that the page asks about the rig on screen and the selected lens, that the figures follow each kind of change, and the last run's tally.
+- Measured by hand: with Saturday's six lenses, a drag had the same frame times as without the aids, and the figures came within 1.3 seconds. The notice of a worker that won't load was tried by hand too.
+
+**A lens is never credited with more light than a building gets.**
+- Proved: in each tick, a row has exactly the energy that lands on its building from rays that met that lens's glass, which is never more than a run of that rig gives the building. Its warmth, its strongest tick and when it has no figures go as above, and the scale cuts nothing off.
+- Only tested: that a chart of an earlier rig is marked, and another day's or lens's is hidden.
+
+**Looking ahead wins nothing, saves nothing and adds no step to Undo.**
+- Proved: neither making the figures nor choosing a row can reach `diary.save`, by which every win and every change to a rig is made, or end a step of Undo.
+
 **The right lens is blamed.**
 - Proved: putting away any other one lens would leave at least as much light on the spot, and ties go as above, by exact amounts, under the day's own rig.
 - Only tested: that the order of mounting makes no difference, that the sentence and "Adjust" use that lens, and that the sentence stays the same once the rig has changed.
@@ -92,8 +105,8 @@ It's all in site/src.
 | | |
 |-|-|
 | The light | optics, arc, lens, town, sun, light, heat |
-| The game | order, week, rig, day, report, glance, grip, progress, salvage, trail |
-| The page's state | diary (what's saved), workshop (building), daytime (running), keys |
+| The game | order, week, rig, day, report, glance, forecast, beam, grip, progress, salvage, trail |
+| The page's state | diary (what's saved), workshop (building), lookahead (the aids to aiming), daytime (running), keys |
 | The canvas | paint/ |
 | The markup | app, views/ |
 

@@ -24,7 +24,7 @@ pub view Help(on.close) {
         </p>
         <p>
           <b>"A lens's worth "</b>
-          "is on each card while it's selected. That's the forecast, less the forecast with that lens put away, so a shadow is worth less than nothing."
+          "is on each card while it's selected. That's the forecast, less the forecast with that lens put away. Its shadow can make that negative."
         </p>
         <p>
           <b>"The chart "</b>
