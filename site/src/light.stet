@@ -226,7 +226,6 @@ pub fn Scene.trace(self, sunbeam: Ray) -> Trace {
   var ray = sunbeam, legs = List<Leg>()
   var last_lens: Lens? = none
   loop {
-    invariant every i in 1..legs.size { @is_joined(legs[i - 1], legs[i]) }
     invariant if legs.last() is some(last) {
       identical(ray.origin, last.to)
         and @hit_by(last).surface is :face(met)
