@@ -27,6 +27,17 @@ Three aids show while no day is running and the report is closed. They follow th
 - **The figures follow a change** within about three seconds, and neither a drag nor "Run the day" waits for them. Until then an earlier forecast or chart is dimmed and marked "Out of date", and the worth is hidden. Another day's figures, or another lens's, are never shown.
 - **Limits:** the figures are made in a Web Worker. If its script can't be loaded, the page says so and tries again at the next change, and the game plays as usual. In a window that's too small for the chart to stand beside the sliders, it goes under them.
 
+## Borrowing
+
+"Borrow from", under the drawer, lists the other five days, and grays out those with no lens up. Choosing one copies its lenses to the open day, exactly as they're saved at that moment, even if another tab has only just moved them. Your other lenses, the selected lens and the held sun stay as they are. It's one step of Undo, or none if nothing changed, and it can't be done while a day is running.
+
+The ticket doesn't say what becomes of a lens that can't come. The rules of a rig outrank it, so that lens stays behind and the rest still come:
+
+- **A lens that isn't in the open day's drawer stays behind.** A day that has only such lenses can still be chosen, and changes nothing.
+- **So does a lens that would have no room** beside one of yours that's staying. Neither is nudged aside. If you have that lens up already, it stays where you had it, and may keep another from coming in turn.
+- **The lenses move all at once,** so two can swap places, and one can take the spot that another is leaving.
+- **The page names** the day, the lenses that were put up, those that were moved, and those that stayed behind and why. A lens that already stood as borrowed isn't named.
+
 ## Blame and saves
 
 - **Smoke is blamed on the lens whose removal would help most.** That's the mounted lens without which the least light would land on the meter where the roof first smoked, in that tick, with the other lenses left as they are. A tie goes to the lens at which the most of that spot's light last turned, and then to the first in that day's drawer. One lens is blamed even if the roof would still smoke without it. The report's sentence, the replay's framing and "Adjust" all use that lens, judged on the rig that was run.
