@@ -93,3 +93,21 @@ pub fn Rig.nearest_room(self, wanted: Mount) -> Mount? {
 
   free.min_by(moved => (moved.pivot() - wanted.pivot()).length())
 }
+
+// Copies another rig's lenses, all at once, so that two may swap places. A lens stays behind if it
+// isn't in this day's drawer, or would touch one that isn't moving.
+pub fn Rig.borrow(edit self, lender: Rig) {
+  var coming = lender.mounts.filter(wanted => @weekday.drawer().has(wanted.lens))
+
+  // A lens that can't move may be in the way of another in turn.
+  loop {
+    staying = @mounts.filter(own => not coming.any(wanted => wanted.lens == own.lens))
+    fitting = coming.filter(wanted => staying.all(own => are_apart(wanted, own)))
+    if fitting.size == coming.size { break }
+    coming = fitting
+  }
+
+  added = coming.filter(wanted => @mount_of(wanted.lens) is none)
+  @mounts =
+    @mounts.map(own => coming.first_where(wanted => wanted.lens == own.lens) else own) + added
+}
