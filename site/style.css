@@ -37,7 +37,7 @@ input[type="range"] { accent-color: var(--sun); }
 .for-laundry { --building: #86bcff; }
 
 /* The page is no wider than lets the picture and the bench fit in the window's height. */
-.game { max-width: max(64rem, 190dvh - 17.5rem); margin-inline: auto; padding: 0 1rem var(--gutter); }
+.game { --game-width: min(100vw, max(64rem, 190dvh - 17.5rem)); max-width: var(--game-width); margin-inline: auto; padding: 0 1rem var(--gutter); }
 
 .masthead { display: flex; flex-wrap: wrap; align-items: center; gap: 0.4rem 1rem; padding-block: 0.6rem; }
 .masthead h1 { display: flex; flex: 1; align-items: center; gap: 0.6rem; font-size: 1.35rem; white-space: nowrap; }
@@ -58,6 +58,19 @@ main > [role="tabpanel"] { margin: 0; padding: 0; }
 .under > section { flex: 3 1 21rem; }
 .panel { border-radius: var(--radius); background: var(--panel); }
 .scene { overflow: hidden; }
+
+/* Only the newest news shows, since a pile of toasts would hide the town. */
+.toast ~ .toast[data-kind="info"] { display: none; }
+
+/* In its usual corner a toast would hide "Run the day", so it stands over the title. */
+@media (width >= 60rem) {
+  .toasts {
+    --toasts-inset: -0.25rem auto auto calc(50vw - var(--game-width) / 2 + 1rem);
+    width: calc(var(--game-width) - 39rem);
+  }
+
+  .toast { min-height: 3rem; padding-block: 0.25rem; font-size: 0.8rem; line-height: 1.25; }
+}
 
 @media (width < 60rem) {
   .game { padding-inline: 0.5rem; }

@@ -69,16 +69,19 @@ pub fn end_step() {
 // A rig may change only if no day has been started, or its sun has set.
 spec fn is_idle(day: Day?) -> Bool { day?.is_over() else true }
 
-// The step starts from the rig that's saved, which may be newer than the one that this tab shows.
-pub fn change_rig(step: pure fn(edit Trail)) {
+// The step is given the rig and the week that are saved, which may be newer than this tab shows.
+pub fn change_rig<R: Owned>(step: pure fn(edit Trail, Progress) -> R) -> R {
   proved require is_idle(daytime.day)
 
   (weekday, shown) = (@today, @trail)
-  @trails[weekday] = save(it => {
+  (stepped, answer) = save(it => {
     saved = it.rig_for(weekday)
     var steps = shown.leading_to(saved)
-    step(edit steps)
+    outcome = step(edit steps, it)
     if steps.rig != saved { it.keep(steps.rig) }
-    steps
+    (steps, outcome)
   })
+
+  @trails[weekday] = stepped
+  answer
 }

@@ -1,9 +1,7 @@
-import json
 import random
 import test_tabs { BrowserTab, open_tab }
 import ./lens { Mount }
-import ./player { open_with, run_to_evening, sliders }
-import ./progress { Progress }
+import ./player { open_with, run_to_evening, save_from_other_tab, saved_by, sliders }
 import ./rigs { mount, rig_of, solution, whole_day }
 import ./week { Weekday }
 
@@ -170,16 +168,6 @@ fn Model.build_in_other_tab(edit self, tab: BrowserTab, weekday: Weekday, is_hea
     .map(it => if it.lens == :right_reader { Mount { ..it, tilt: it.tilt + 1 } } else { it })
   save_from_other_tab(tab, it => it.keep(rig_of(weekday, mounts)), is_heard: is_heard)
   @days[Int(weekday)] = Drafts { versions: [mounts] }
-}
-
-fn saved_by(tab: BrowserTab) -> Progress {
-  json.decode<Progress>(tab.stored(:local, "progress") else panic("nothing is saved"))
-}
-
-fn save_from_other_tab(tab: BrowserTab, change: fn(edit Progress), is_heard: Bool = true) {
-  var saved = saved_by(tab)
-  change(edit saved)
-  tab.store(:local, "progress", json.encode(saved), is_heard: is_heard)
 }
 
 fn Model.check(self, tab: BrowserTab) {

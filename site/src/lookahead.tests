@@ -1,12 +1,9 @@
 import test_tabs { BrowserTab, css, open_tab, wait }
-import ./player { open_day, point_at, run_to_evening, settle }
+import ./player { forecasts, open_day, point_at, run_to_evening, settle }
 import ./rigs { mount, rig_of, solution }
 import ./week { Weekday }
 
 with test_tabs
-
-// The forecasts that are shown as current.
-fn forecasts(tab: BrowserTab) -> List<Text> { tab.texts(css(".order:not(.stale) .forecast")) }
 
 fn results(tab: BrowserTab) -> List<Text> { tab.texts(css("aside .result")) }
 fn worths(tab: BrowserTab) -> List<Text> { tab.texts(css(".worth b")) }

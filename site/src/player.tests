@@ -30,6 +30,19 @@ pub fn open_day(weekday: Weekday, mounts: [Mount]) -> BrowserTab {
 // The figures may take this long to follow a change.
 pub fn settle() { wait(3s) }
 
+// The forecasts that are shown as current.
+pub fn forecasts(tab: BrowserTab) -> List<Text> { tab.texts(css(".order:not(.stale) .forecast")) }
+
+pub fn saved_by(tab: BrowserTab) -> Progress {
+  json.decode<Progress>(tab.stored(:local, "progress") else panic("nothing is saved"))
+}
+
+pub fn save_from_other_tab(tab: BrowserTab, change: fn(edit Progress), is_heard: Bool = true) {
+  var saved = saved_by(tab)
+  change(edit saved)
+  tab.store(:local, "progress", json.encode(saved), is_heard: is_heard)
+}
+
 pub fn on_canvas(tab: BrowserTab, x: F64, y: F64) -> (F64, F64) {
   scale = tab.bounding_box(css("#town")).width / 126.0
   ((x + 3.0) * scale, (60.0 - y) * scale)

@@ -1,5 +1,6 @@
 // A day's rig, and the steps that can be undone or redone from it.
 import extra/undo { History }
+import ./loan { Loan }
 import ./rig { Rig }
 
 // A run of changes by one control is undone as one step.
@@ -23,6 +24,12 @@ pub fn Trail.change(edit self, control: Text?, change: fn(edit Rig)) {
   if @rig == before { return }
   if control is none or control != @last_control { @history.record(before) }
   @last_control = control
+}
+
+pub fn Trail.borrow(edit self, lender: Rig) -> Loan {
+  before = copy @rig
+  @change(none, it => it.borrow(lender))
+  Loan { lender, before, after: @rig }
 }
 
 // Makes the rig as it stands one that Undo will come back to.

@@ -3,6 +3,8 @@ import ./daytime
 import ./diary
 import ./grip { Grip }
 import ./lens { Lens, Mount }
+import ./loan { Loan }
+import ./progress { Progress }
 import ./rig { Rig }
 import ./sun { Minute }
 import ./trail { Trail }
@@ -33,10 +35,12 @@ fn with_drag(take rig: Rig, drag: Drag?) -> Rig {
 }
 
 // Every change to the rig comes through here, so that none is made while a day is running.
-fn build(step: pure fn(edit Trail)) {
+fn build_from_week<R: Owned>(step: pure fn(edit Trail, Progress) -> R) -> R? {
   @drag = none
-  if not daytime.is_running { diary.change_rig(step) }
+  if daytime.is_running { none } else { diary.change_rig(step) }
 }
+
+fn build(step: pure fn(edit Trail)) { _ = build_from_week((edit steps, _) => step(edit steps)) }
 
 pub fn undo() { build(it => it.undo()) }
 pub fn redo() { build(it => it.redo()) }
@@ -78,6 +82,11 @@ pub fn adjust(mount: Mount, control: Str? = none) {
 }
 
 pub fn put_away(lens: Lens) { build(steps => steps.change(none, it => it.take_down(lens))) }
+
+// Returns none if a day is running.
+pub fn borrow(from: Weekday) -> Loan? {
+  build_from_week((steps, week) => steps.borrow(week.rig_for(from)))
+}
 
 // What a press at this point would take hold of.
 pub fn within_reach(point: Vector, reach: F64) -> (Mount, Grip)? {

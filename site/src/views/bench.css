@@ -11,11 +11,13 @@
   align-content: stretch;
 }
 
+.supplies { display: grid; grid-template: 1fr auto / minmax(0, 1fr); gap: 0.3rem; }
+
 .drawer {
   display: flex;
   flex-wrap: wrap;
   justify-content: center;
-  min-height: 10.5rem;
+  min-height: 8.5rem;
   padding: 0.2rem;
   border: 6px solid #6b4529;
   border-radius: var(--radius);
@@ -61,8 +63,8 @@ header button { margin-inline-start: auto; }
 @media (width >= 44rem) {
   @container (width < 41rem) {
     .drawer button { flex-basis: 50%; font-size: 0.72rem; white-space: nowrap; }
-    .drawer svg { height: 3rem; }
-    .drawer:has(> :nth-child(4)) svg { height: 1.5rem; }
+    .drawer svg { height: 2.7rem; }
+    .drawer:has(> :nth-child(4)) svg { height: 1.15rem; }
     .controls { grid-template-columns: minmax(0, 1fr); gap: 0; padding: 0 0.8rem; line-height: 1.2; }
     header small { order: 1; width: 100%; margin-bottom: 0.3rem; }
   }
@@ -71,6 +73,7 @@ header button { margin-inline-start: auto; }
 @media (width < 44rem) {
   .bench, .controls { grid-template-columns: minmax(0, 1fr); }
   .drawer { min-height: 0; }
+  .borrow { min-height: 2.25rem; }
   .drawer svg { height: 2.2rem; }
   header small { order: 1; width: 100%; }
 }

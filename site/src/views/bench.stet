@@ -1,17 +1,23 @@
 // The drawer of lenses, and the controls for the one that's selected.
 import icons { Icon }
+import widgets/menus
 import widgets/toasts
 import ../daytime
+import ../diary
 import ../lens {
   Lens, Mount, first_place, highest, hollowest, last_place, lowest, roundest, steepest,
 }
 import ../sun
+import ../week { Weekday }
 import ../workshop
 
 pub view Bench() {
   <fieldset class="bench" aria-label="Workbench" disabled={daytime.is_running}>
-    <div class="drawer" role="group" aria-label="The giant's drawer">
-      for lens in workshop.rig.weekday.drawer() { <DrawerLens lens={lens}/> }
+    <div class="supplies">
+      <div class="drawer" role="group" aria-label="The giant's drawer">
+        for lens in workshop.rig.weekday.drawer() { <DrawerLens lens={lens}/> }
+      </div>
+      <BorrowMenu/>
     </div>
     <div class="panel controls" tabindex="-1">
       if workshop.selected_mount is some(mount) {
@@ -49,6 +55,25 @@ view DrawerLens(lens: Lens) {
       if @is_mounted { "on its pole" } else { "in the drawer" }
     </small>
   </button>
+}
+
+view BorrowMenu() {
+  fn borrow(from: Weekday) {
+    if workshop.borrow(from) is some(loan) { toasts.show(loan.notice(), duration: 10s) }
+  }
+
+  <menus.Menu class="small borrow" popup_label="Days to borrow from">
+    view label() { "Borrow from"<Icon name={icons.chevron_down}/> }
+    for weekday in Weekday.all {
+      if weekday == diary.today { continue }
+      <menus.MenuItem
+        disabled={diary.progress.rig_for(weekday).mounts.is_empty()}
+        on.click={borrow(weekday)}
+      >
+        {weekday.label}
+      </menus.MenuItem>
+    }
+  </menus.Menu>
 }
 
 view Controls(mount: Mount) {
