@@ -101,7 +101,8 @@ test "a newcomer is told what to do first, and can read more" {
   tab = open_tab("/")
   expect tab.is_visible(css(".coach"))
   tab.click("How to play")
-  expect tab.texts(css("dialog b"))[2..5] == ["The forecast", "A lens's worth", "The chart"]
+  expect tab.texts(css("dialog b"))[2..6]
+    == ["The forecast", "A lens's worth", "The chart", "Borrow from"]
   tab.press("r")
   tab.click("Close")
   tab.type("Height", "30")

@@ -31,6 +31,10 @@ pub view Help(on.close) {
           "shows where the light that meets the selected lens lands, all day. Each row has a building's warmth from that light, and when it peaks. Choose the row to hold the sun there."
         </p>
         <p>
+          <b>"Borrow from"</b>
+          ", under the drawer, copies another day's lenses just as they stand there, and one Undo takes it back. A lens stays behind if it isn't in today's drawer, or if your other lenses leave it no room."
+        </p>
+        <p>
           <b>"Run. "</b>
           "Nothing may move from sunrise to sunset. You win the day if every order is met and no thatch smokes."
         </p>
