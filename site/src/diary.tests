@@ -1,5 +1,5 @@
 import random
-import test_tabs { BrowserTab, open_tab }
+import test_tabs { BrowserTab, open_tab, role }
 import ./lens { Mount }
 import ./player { open_with, run_to_evening, save_from_other_tab, saved_by, sliders }
 import ./rigs { mount, rig_of, solution, whole_day }
@@ -88,6 +88,16 @@ fn Drafts.revise(edit self, reader: Mount?, slider: Text?) {
   @last_slider = slider
 }
 
+// The readers never get in each other's way here, so all that are lent come.
+fn Drafts.borrow(edit self, lent: [Mount]) {
+  others = @mounts().filter(own => lent.all(it => it.lens != own.lens))
+  mounts = (others + lent).sorted_by(it => Int(it.lens))
+  if mounts == @mounts() { return }
+  (@at, @last_slider) = (@at + 1, none)
+  @versions.truncate(@at)
+  @versions.push(mounts)
+}
+
 fn Drafts.step_by(edit self, count: Int) {
   if 0 <= @at + count < @versions.size { (@at, @last_slider) = (@at + count, none) }
 }
@@ -104,6 +114,7 @@ table Step                   | odds: Int {
   curve                      | 8
   tilt                       | 2
   put_away_or_pick           | 2
+  borrow                     | 3
   undo                       | 4
   redo                       | 2
   run                        | 3
@@ -114,7 +125,7 @@ table Step                   | odds: Int {
   other_tab_builds_unheard   | 1
 }
 
-const changes: List<Step> = [:curve, :put_away_or_pick, :undo, :redo]
+const changes: List<Step> = [:curve, :put_away_or_pick, :borrow, :undo, :redo]
 
 // Takes a step both on the page and in the model.
 fn Model.play(edit self, tab: BrowserTab, step: Step) {
@@ -136,6 +147,12 @@ fn Model.play(edit self, tab: BrowserTab, step: Step) {
     (:put_away_or_pick, some(_)) => {
       tab.click("Put away")
       @days[open].revise(none, none)
+    }
+    (:borrow, _) => {
+      tab.click("Borrow from")
+      tab.click(role(:menuitem, @other_day().label))
+      lent = @days[Int(@other_day())].mounts()
+      @days[open].borrow(lent)
     }
     (:undo, _) => {
       tab.press("ctrl+z")
