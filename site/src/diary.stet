@@ -70,7 +70,7 @@ pub fn end_step() {
 spec fn is_idle(day: Day?) -> Bool { day?.is_over() else true }
 
 // The step is given the rig and the week that are saved, which may be newer than this tab shows.
-pub fn change_rig<R: Owned>(step: pure fn(edit Trail, Progress) -> R) -> R {
+pub fn change_rig<R: Copy + Owned>(step: pure fn(edit Trail, Progress) -> R) -> R {
   proved require is_idle(daytime.day)
 
   (weekday, shown) = (@today, @trail)

@@ -94,20 +94,93 @@ pub fn Rig.nearest_room(self, wanted: Mount) -> Mount? {
   free.min_by(moved => (moved.pivot() - wanted.pivot()).length())
 }
 
+// Whether each of my lenses is up in `mixed`, either as I had it or as the lender has it.
+spec fn is_mix(mixed: Rig, own: Rig, lender: Rig) -> Bool {
+  mixed.weekday == own.weekday and every mine in own.mounts {
+    mixed.mounts.has(mine)
+      or any lent in lender.mounts { lent.lens == mine.lens and mixed.mounts.has(lent) }
+  }
+}
+
+// Whether `coming` has all that `mixed` took from the lender.
+spec fn covers(coming: [Mount], mixed: Rig, lender: Rig) -> Bool {
+  every lent in lender.mounts {
+    if mixed.mounts.has(lent) { coming.has(lent) }
+  }
+}
+
 // Copies another rig's lenses, all at once, so that two may swap places. A lens stays behind if it
 // isn't in this day's drawer, or would touch one that isn't moving.
 pub fn Rig.borrow(edit self, lender: Rig) {
-  var coming = lender.mounts.filter(wanted => @weekday.drawer().has(wanted.lens))
+  // No lens is nudged aside, and none of mine is put away, or moved unless it's lent.
+  claim every mount in @mounts { (old @mounts).has(mount) or lender.mounts.has(mount) }
+  claim is_mix(self, old self, lender)
+
+  // A lens comes if there's any way that it could.
+  claim every mixed: Rig {
+    if is_mix(mixed, old self, lender) { covers(@mounts, mixed, lender) }
+  }
+
+  // My lenses keep their order, so a borrowing that brings nothing new isn't taken for a change.
+  claim every i, own in old @mounts { @mounts.get(i)?.lens == own.lens }
+
+  var coming = lender.mounts.filter(lent => @weekday.drawer().has(lent.lens))
 
   // A lens that can't move may be in the way of another in turn.
   loop {
-    staying = @mounts.filter(own => not coming.any(wanted => wanted.lens == own.lens))
-    fitting = coming.filter(wanted => staying.all(own => are_apart(wanted, own)))
+    invariant every lent in coming { lender.mounts.has(lent) and @weekday.drawer().has(lent.lens) }
+    invariant every i, one in coming {
+      every j, other in coming { i == j or one.lens != other.lens }
+    }
+
+    invariant every mixed: Rig {
+      if is_mix(mixed, self, lender) { covers(coming, mixed, lender) }
+    }
+
+    staying = @mounts.filter(own => not coming.any(lent => lent.lens == own.lens))
+    fitting = coming.filter(lent => staying.all(own => are_apart(lent, own)))
     if fitting.size == coming.size { break }
+    prove every mixed: Rig {
+      if is_mix(mixed, self, lender) { covers(fitting, mixed, lender) }
+    } by {
+      if is_mix(mixed, self, lender) {
+        prove covers(coming, mixed, lender)
+        prove every own in staying { mixed.mounts.has(own) }
+        prove every lent in coming {
+          if mixed.mounts.has(lent) {
+            every own in staying { are_apart(lent, own) }
+          }
+        }
+      }
+    }
+
     coming = fitting
   }
 
-  added = coming.filter(wanted => @mount_of(wanted.lens) is none)
-  @mounts =
-    @mounts.map(own => coming.first_where(wanted => wanted.lens == own.lens) else own) + added
+  updated = @mounts.map(own => coming.first_where(lent => lent.lens == own.lens) else own)
+  added = coming.filter(lent => @mount_of(lent.lens) is none)
+  prove every one in coming {
+    every other in coming { one.lens == other.lens or are_apart(one, other) }
+  }
+
+  prove every lent in coming {
+    every own in updated {
+      lent.lens == own.lens or (are_apart(lent, own) and are_apart(own, lent))
+    }
+  }
+
+  prove every i, one in updated {
+    every j, other in updated { i == j or (one.lens != other.lens and are_apart(one, other)) }
+  }
+
+  prove every i, one in added {
+    every j, other in added { i == j or (one.lens != other.lens and are_apart(one, other)) }
+  }
+
+  prove every lent in added {
+    every own in updated { lent.lens != own.lens }
+  }
+
+  @mounts = updated + added
+  prove every lent in coming { @mounts.has(lent) }
 }

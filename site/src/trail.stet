@@ -5,6 +5,7 @@ import ./rig { Rig }
 
 // A run of changes by one control is undone as one step.
 pub type Trail { pub readonly rig: Rig, history: History<Rig>, last_control: Text? = none }
+  claim @history.max_steps > 0
 
 pub fn Trail.new(take rig: Rig) -> Trail { Trail { rig, history: History<Rig>.new() } }
 
@@ -26,7 +27,19 @@ pub fn Trail.change(edit self, control: Text?, change: fn(edit Rig)) {
   @last_control = control
 }
 
+spec fn undone(trail: Trail) -> Rig {
+  var steps = trail
+  steps.undo()
+  steps.rig
+}
+
 pub fn Trail.borrow(edit self, lender: Rig) -> Loan {
+  claim result == Loan { lender, before: old @rig, after: @rig }
+  claim @rig.weekday == old @rig.weekday
+
+  // If nothing changed, Undo and Redo are as they were. Otherwise one Undo puts the rig back.
+  claim if @rig == old @rig { identical(self, old self) } else { undone(self) == old @rig }
+
   before = copy @rig
   @change(none, it => it.borrow(lender))
   Loan { lender, before, after: @rig }

@@ -35,7 +35,7 @@ fn with_drag(take rig: Rig, drag: Drag?) -> Rig {
 }
 
 // Every change to the rig comes through here, so that none is made while a day is running.
-fn build_from_week<R: Owned>(step: pure fn(edit Trail, Progress) -> R) -> R? {
+fn build_from_week<R: Copy + Owned>(step: pure fn(edit Trail, Progress) -> R) -> R? {
   @drag = none
   if daytime.is_running { none } else { diary.change_rig(step) }
 }
@@ -85,6 +85,10 @@ pub fn put_away(lens: Lens) { build(steps => steps.change(none, it => it.take_do
 
 // Returns none if a day is running.
 pub fn borrow(from: Weekday) -> Loan? {
+  // It can't win a day, or turn to another.
+  claim never uses Progress.record
+  claim never uses diary.turn_to
+
   build_from_week((steps, week) => steps.borrow(week.rig_for(from)))
 }
 
