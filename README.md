@@ -2,7 +2,7 @@
 
 A puzzle about lenses, drawn on a canvas. A giant has left a drawer of spectacles, and you mount them on poles so that the sun warms the bathhouse at dawn and the bakery at noon, without making any thatch smoke. There are six days to win, in any order, each with its own orders, drawer and weather.
 
-1. **Mount.** Pick a lens from the drawer. Drag it, its gold tilt handles and its blue curve knob, or use the sliders.
+1. **Mount.** Pick a lens from the drawer. Drag it, its gold tilt handles and its blue curve knob, or use the sliders. Or borrow another day's setup.
 2. **Aim.** Click an order to hold the sun in its hours, or slide the sun yourself. The cards forecast each order and say what the selected lens is worth to it, and a chart shows where that lens's beam goes all day.
 3. **Run the day.** Nothing may move until sunset. The evening report then charts each building's warmth, and replays the moment when each roof began to smoke.
 
@@ -36,7 +36,7 @@ The ticket doesn't say what becomes of a lens that can't come. The rules of a ri
 - **A lens that isn't in the open day's drawer stays behind.** A day that has only such lenses can still be chosen, and changes nothing.
 - **So does a lens that would have no room** beside one of yours that's staying. Neither is nudged aside. If you have that lens up already, it stays where you had it, and may keep another from coming in turn.
 - **The lenses move all at once,** so two can swap places, and one can take the spot that another is leaving.
-- **The page names** the day, the lenses that were put up, those that were moved, and those that stayed behind and why. A lens that already stood as borrowed isn't named.
+- **The page names** the day, the lenses that were put up, those that were moved, and those that stayed behind and why. A lens that already stood as borrowed isn't named. That's a toast, which stays for ten seconds. Only the newest toast shows, and on a desktop it stands over the title.
 
 ## Blame and saves
 
@@ -64,6 +64,14 @@ The ticket doesn't say what becomes of a lens that can't come. The rules of a ri
 - Proved of every rig, as is that its lenses come from that day's drawer and pass the check for room. Mounting, moving or taking down a lens leaves the others as they were. Keeping one day's rig leaves the other days' rigs and the wins. None of the saved week's methods takes a win away, and no handler can call `Progress()` for a blank week to save over it, except in salvaging a damaged save.
 - Checked at run time: a saved rig, as it's read. One that breaks these rules is dropped.
 - Only tested: that the check for room keeps the glass from touching, that a lens is given room whenever there is some, Undo, and saving in the browser, from one tab or two.
+
+**A borrowed lens stands exactly as it does on the day that it came from.**
+- Proved: after a borrowing, each lens is either just as you had it or just as the lender has it, and none of yours has been put away. A lens comes whenever any such mix that keeps to the drawer and the check for room has it.
+- Only tested: that the lender is the chosen day's newest saved rig, the menu, the notice, and that the selected lens and the held sun stay.
+
+**Borrowing changes no other day's rig and no win, and one Undo takes it back.**
+- Proved: the rig that it makes is for the same day, and keeping that leaves the other days' rigs and the wins. It can't reach the code that records a win or turns to another day. If the rig changed, one Undo gives exactly the rig from before, and if it didn't, Undo and Redo are as they were.
+- Only tested: that the page saves that rig and keeps those steps, from one tab or two.
 
 **Nothing moves during the day.**
 - Proved: running a day never changes its rig or its earlier ticks. No control, key or drag reaches the code that saves a changed rig while that tab's day is running. That rests on Stet's experimental model of a page. Another tab may change the saved rig meanwhile, but the day has its own copy.
@@ -116,11 +124,11 @@ It's all in site/src.
 | | |
 |-|-|
 | The light | optics, arc, lens, town, sun, light, heat |
-| The game | order, week, rig, day, report, glance, forecast, beam, grip, progress, salvage, trail |
+| The game | order, week, rig, day, report, glance, forecast, beam, grip, progress, salvage, trail, loan |
 | The page's state | diary (what's saved), workshop (building), lookahead (the aids to aiming), daytime (running), keys |
 | The canvas | paint/ |
 | The markup | app, views/ |
 
-The first two rows have no vars or views. rigs.tests has a solution to each day, polygons.tests has the slow model of the light, and diary.tests has a model of saving and Undo.
+The first two rows have no vars or views. rigs.tests has a solution to each day, polygons.tests has the slow model of the light, diary.tests has a model of saving and Undo, and workshop.tests has the cases of borrowing.
 
-The page uses Stet's look, icons, dialog, tabs, toasts, tooltips, shortcuts, data_table and undo. It leaves out extra/zoomable, which pans by dragging, because here a drag moves a lens and the whole town has to stay in sight. The notice of a damaged save is the look's alert and not a toast, which would cover "Run the day" for as long as it stayed. The charts are SVG written by hand, since there's no part for them.
+The page uses Stet's look, icons, dialog, menus, tabs, toasts, tooltips, shortcuts, data_table and undo. It leaves out extra/zoomable, which pans by dragging, because here a drag moves a lens and the whole town has to stay in sight. The notice of a damaged save is the look's alert and not a toast, which would cover part of the page for as long as it stayed. The charts are SVG written by hand, since there's no part for them.

@@ -140,6 +140,8 @@ pub fn Rig.borrow(edit self, lender: Rig) {
     staying = @mounts.filter(own => not coming.any(lent => lent.lens == own.lens))
     fitting = coming.filter(lent => staying.all(own => are_apart(lent, own)))
     if fitting.size == coming.size { break }
+
+    // Any mix has the lenses that are staying, so it can't have one that would touch them.
     prove every mixed: Rig {
       if is_mix(mixed, self, lender) { covers(fitting, mixed, lender) }
     } by {
@@ -159,6 +161,8 @@ pub fn Rig.borrow(edit self, lender: Rig) {
 
   updated = @mounts.map(own => coming.first_where(lent => lent.lens == own.lens) else own)
   added = coming.filter(lent => @mount_of(lent.lens) is none)
+
+  // Two that come had room on the lender's day, and two that stay had room here.
   prove every one in coming {
     every other in coming { one.lens == other.lens or are_apart(one, other) }
   }
