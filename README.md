@@ -48,6 +48,8 @@ The ticket doesn't say what becomes of a lens that can't come. The rules of a ri
 
 ## The rules, and how each is kept
 
+The proofs are about the game's calculations, and about which code can reach a save. That the page gives those calculations the right rig, and shows and saves their answers, is only tested. Page tests read back its figures, its charts and some of its pixels. No proof shows that the page never stops with an error.
+
 **Rays bend by the glass that they cross.**
 - Proved, of a ray's whole path: it runs straight to the nearest surface that's found in its way, or else to the ground or 400 meters into the sky, and turns only at the face of a mounted lens. At every face it obeys Snell's law to a millionth, by that face's normal and that lens's own index. It's mirrored only at the critical angle or past it.
 - Checked at run time: that the sun's heading and each face's normal are of unit length. That a ray's heading then stays so is proved.
@@ -58,58 +60,58 @@ The ticket doesn't say what becomes of a lens that can't come. The rules of a ri
 - Only tested: where the sun's rays start, how strong they are, and how much each face takes.
 
 **An order is met only by heat in its hours.**
-- Proved: an order's tally is exactly the sunlight that ended on its building, through that day's own rig, in the ticks within its hours, rounded down to whole warmth. It's never more than the sun sent in those hours. The order is met just when the tally is in the range that it asks for. A day skips no tick, counts none twice, and runs just as far as it's asked to.
+- Proved: an order's tally is exactly the sunlight that ended on its building, through that day's own rig, in the ticks within its hours, rounded down to whole warmth. It's never more than the sun sent in those hours. The order is met exactly when the tally is in the range that it asks for. A day skips no tick, counts none twice, and runs just as far as it's asked to.
 
 **Each lens is mounted once at most.**
-- Proved of every rig, as is that its lenses come from that day's drawer and pass the check for room. Mounting, moving or taking down a lens leaves the others as they were. Keeping one day's rig leaves the other days' rigs and the wins. None of the saved week's methods takes a win away, and no handler can call `Progress()` for a blank week to save over it, except in salvaging a damaged save.
+- Proved: no rig has a lens twice, a lens from outside that day's drawer, or two lenses that fail the check for room. Mounting, moving or taking down a lens leaves the others as they were.
 - Checked at run time: a saved rig, as it's read. One that breaks these rules is dropped.
-- Only tested: that the check for room keeps the glass from touching, that a lens is given room whenever there is some, Undo, and saving in the browser, from one tab or two.
+- Only tested: that the check for room keeps the glass from touching, that a lens is given room whenever there is some, and Undo.
 
 **A borrowed lens stands exactly as it does on the day that it came from.**
-- Proved: after a borrowing, each lens is either just as you had it or just as the lender has it, and none of yours has been put away. A lens comes whenever any such mix that keeps to the drawer and the check for room has it.
-- Only tested: that the lender is the chosen day's newest saved rig, the menu, the notice, and that the selected lens and the held sun stay.
+- Proved, of copying one rig's lenses to another: each lens ends up just as you had it or just as the other day has it, and none of yours is put away. A lens stays behind only if it isn't in the drawer, or would have no room whichever of the others came.
+- Only tested: that choosing a day makes that copy, from that day's newest saved rig. So are the menu, the notice, and that the selected lens and the held sun stay.
 
 **Borrowing changes no other day's rig and no win, and one Undo takes it back.**
-- Proved: the rig that it makes is for the same day, and keeping that leaves the other days' rigs and the wins. It can't reach the code that records a win or turns to another day. If the rig changed, one Undo gives exactly the rig from before, and if it didn't, Undo and Redo are as they were.
+- Proved: borrowing makes a rig for the same day, and saving that leaves the other days' rigs and the wins. It can't reach the code that records a win or turns to another day. If the rig changed, one Undo gives exactly the rig from before, and if it didn't, Undo and Redo are as they were.
 - Only tested: that the page saves that rig and keeps those steps, from one tab or two.
 
 **Nothing moves during the day.**
 - Proved: running a day never changes its rig or its earlier ticks. No control, key or drag reaches the code that saves a changed rig while that tab's day is running. That rests on Stet's experimental model of a page. Another tab may change the saved rig meanwhile, but the day has its own copy.
 - Only tested: that the controls are grayed out, that no lens stays in hand once the day starts, and that the page runs and paints the rig that you built.
 
-**A day is won** just when it has reached sunset with every order met, and no meter of thatch has reached its smoke point.
+**A day is won** exactly when it has reached sunset with every order met, and no meter of thatch has reached its smoke point.
 - Proved: that rule, and that only a day that's won is ticked off. Thatch starts the day cold, and in each tick a meter loses a sixth of its heat and gains all the light that lands on it. The smoke point is the heat at which it would settle under that day's number of suns.
 - Only tested: that every day can be won, and that the bare sun meets no order and scorches nothing.
 
 **The evening report tells what happened.**
-- Proved: each building's total, each ten-minute figure of its chart, and its thatch's peak are those of the day's readings, and the scale cuts off no figure. A peak is at the smoke point just if that roof smoked. Every roof that smoked is listed once, the earliest first, with its first smoky tick and its hottest meter.
-- Only tested: the headline.
+- Proved: each building's total, each ten-minute figure of its chart, and its thatch's peak are those of the day's readings, and the scale cuts off no figure. A peak reaches the smoke point if that roof smoked, and only then. Every roof that smoked is listed once, the earliest first, with its first smoky tick and its hottest meter.
+- Only tested: the headline and the replay. So are the signs under the buildings.
 
 **A forecast that's shown as current is what a run would give.**
-- Proved: a figure is called current just when it was made for the rig that it's asked about, and it's then exactly the tally of any whole day's run of that rig. A worth is the difference of two such tallies, with and without that lens. The verdict goes by the same range as a run's.
+- Proved: a figure counts as current only for the rig that it was made for, and it's exactly the tally of a whole day's run of that rig. A worth is the difference of two such tallies, with and without that lens. The verdict goes by the same range as a run's.
 - Only tested: that the page asks about the rig on screen and the selected lens, that the figures follow each kind of change, and the last run's tally.
 - Measured by hand: with Saturday's six lenses, a drag had the same frame times as without the aids, and the figures came within 1.3 seconds. The notice of a worker that won't load was tried by hand too.
 
 **A lens is never credited with more light than a building gets.**
-- Proved: in each tick, a row has exactly the energy that lands on its building from rays that met that lens's glass, which is never more than a run of that rig gives the building. Its warmth, its strongest tick and when it has no figures go as above, and the scale cuts nothing off.
+- Proved: in each tick, a row has exactly the energy that lands on its building from rays that met that lens's glass, which is never more than a run of that rig gives the building. A row's warmth and strongest tick are as "Looking ahead" says, and the scale cuts nothing off.
 - Only tested: that a chart of an earlier rig is marked, and another day's or lens's is hidden.
 
 **Looking ahead wins nothing, saves nothing and adds no step to Undo.**
-- Proved: neither making the figures nor choosing a row can reach `diary.save`, by which every win and every change to a rig is made, or end a step of Undo.
+- Proved: neither making the figures nor choosing a row can reach the code that saves a win or a change to a rig, or that ends a step of Undo.
 
 **The right lens is blamed.**
-- Proved: putting away any other one lens would leave at least as much light on the spot, and ties go as above, by exact amounts, under the day's own rig.
+- Proved: in the tick when the smoke began, putting away any other one lens would leave at least as much light on the spot. Ties go as "Blame and saves" says.
+- Not proved, and not always so: that any of the blamed lens's light reached the spot, though the report says that it did. REVIEWS.md has a rig in which a lens across town is blamed.
 - Only tested: that the order of mounting makes no difference, that the sentence and "Adjust" use that lens, and that the sentence stays the same once the rig has changed.
 
 **Damage to one rig or win costs no other.**
-- Proved: a save is salvaged just if it can't be read whole. Given the rigs and wins that were picked out of it, the week has all those wins and each day's first rig. No week has two rigs for a day.
-- Only tested: picking them out of the text, against a model of generated saves. So are the notice, "progress.unread", and that the salvage is what the page shows and saves.
+- Proved: a save is salvaged if it can't be read whole, and only then. Of the rigs and wins that are picked out of it, the week keeps every win and each day's first rig. No week has two rigs for a day.
+- Not noticed: damage that leaves the save readable. If the name of its list of wins or rigs is garbled, that whole list is dropped, with no notice.
+- Only tested: picking the rigs and wins out of the text, against a model of generated saves. So are the notice, "progress.unread", and that the salvage is what the page shows and saves.
 
-**A tab never erases what another has saved.**
-- Proved: finishing a day or turning to another changes no rig of the week that `diary.save` hands it, and takes no win from it. Only those and a change to a rig can call `diary.save`, and nothing else writes to the storage.
-- Only tested: that `diary.save` starts from the newest week, even one that this tab hasn't heard of, and that a change to a rig is saved as that alone.
-
-Nothing that the page draws or prints is proved, and nor are the signs under the buildings. Page tests read back its figures, its charts and some of its pixels. The proofs are about calls that return: they don't show that the page never panics.
+**A tab never erases what another has saved,** unless both save within a few milliseconds.
+- Proved: putting one day's rig into the saved week leaves the other days' rigs and the wins. Finishing a day or turning to another changes no rig and takes no win away. All saving goes through one function, `diary.save`, and no control can call for a blank week to save, except in salvaging a damaged save.
+- Only tested: that each save starts from the newest week, even one that this tab hasn't heard of, and that a change to a rig is saved as that alone.
 
 ## What the model leaves out
 
