@@ -34,3 +34,38 @@ All of it was on the released site, in Chromium, and none of it showed a bug.
 - **Borrowing:** from each day to Saturday and then Undo, a double click on a day, shortcut keys in the open menu, lenses with no room or not in the drawer, and another tab changing or emptying the lender while the menu was open. The longest notices were tried at 390, 960, 1024 and 1280 wide.
 - **Input:** letting go of a lens outside the picture, starting the day during a drag or a slide, sliding one lens into another, and shortcuts under the report and "How to play".
 - **Saves and the worker:** storage that's full and then freed, storage that's refused, other damaged saves, and a worker that fails to load and then loads.
+
+## 2027-01-08, at a3a9ca8
+
+This looked where the review above didn't. The code is the same, so its two bugs are still open. Three more were found. The first can cost a player a rig, and the other two are small.
+
+### Bugs
+
+**1. On a phone, scrolling the page can change a lens, and the change is saved.**
+- Input: a touch window of 390 by 844, on Monday, with the left reader selected at 55, 24, -64, 35 and the right reader at 77, 24, 0, 35. Both orders are on course. Put a finger down 300 px from the left and 724 from the top, which is on the Tilt slider's track and far from its thumb, and swipe straight up toward "Run the day".
+- Right answer: the page scrolls, and the rig stays as it was. The player has to scroll past the sliders to reach the cards and "Run the day", and can't do it on the picture.
+- What it did: the page scrolled, and the tilt jumped from -64 to 58 and was saved, with no notice. The bathhouse's forecast fell from 567 to 142, and the run was lost. Undo had scrolled out of sight, and after a reload it couldn't bring the winning rig back.
+- All four sliders do it, and a flick does it as well as a slow swipe. Of 31 swipes that began 8 px apart, down the bottom 244 px of the first screen, 16 changed the saved rig. This was Chromium's touch emulation, and not a real phone. A bare slider on a blank page jumps there too.
+
+**2. Closing a borrowing's notice brings back an older one, which is no longer true.**
+- Input: Monday has its pair, Thursday has the ticket's three lenses, and Saturday has none up. On Saturday, borrow from Monday, Undo, borrow from Thursday and close the toast, all within ten seconds.
+- Right answer: no toast. README.md says that only the newest shows, and Monday's borrowing was undone.
+- What it did: it showed "Borrowed from Monday. Put up the left reader and right reader.", while both readers were in the drawer.
+
+**3. A double click on "Adjust" can hold the sun at the wrong time.**
+- Input: a window of 1024 by 600, on Friday, with just the left reader up, at 50, 28, 0, 40. Run the day, and double click "Adjust at 09:26".
+- Right answer: the sun is held at 09:26, as it is by one click. The page means a double click to do just what a click does, as the test of that name in app.tests shows.
+- What it did: it held the sun at 07:46. The same kind of slip was seen at 1366 by 768 with the page scrolled down, and not at 1280 by 800. The rig wasn't changed.
+
+### For the owner to decide
+
+- **Undo forgets all but the last 1,000 steps, which README.md doesn't say.** After Monday was won, 1,002 presses of W, A, S and D, and then Undo as far as it went, didn't get back to the rig that won.
+- **A lens stays in hand if the page never hears the mouse button come up.** It then follows the bare pointer, and the sliders show a setting that isn't saved. This was seen only by withholding that event.
+
+### What else was tried
+
+All of it was on the released site, in Chromium, and none of it showed a bug.
+- **Random play:** 8,400 random steps of keys, clicks, drags and resizes, with 210 runs among them. Before each run the sliders matched the save, and after it the tallies matched the forecasts. No day was ticked off wrongly, and the page raised no error.
+- **The report:** sorting its table, four smoking roofs in windows from 320 to 1024 wide, a sunset while "How to play" was open, and double clicks on its other buttons in nine windows. At 320 wide it scrolls a little sideways. Forty runs in a row left no pile of nodes or workers.
+- **Tabs:** coming back by the Back button, and waking a frozen tab, after another tab had changed the rig.
+- **The rest:** held keys, Caps Lock, shortcuts once the focused control was disabled or gone, both mouse buttons in a drag, every row of the beam's chart, the picture at dawn and dusk, and the days' tabs with all six won.
