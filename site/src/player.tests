@@ -8,11 +8,19 @@ import ./rigs { rig_of }
 import ./week { Weekday }
 
 // Opens the page for someone who built these rigs on an earlier visit.
-pub fn open_with(rigs: [Rig]) -> BrowserTab {
+pub fn open_with(rigs: [Rig]) -> BrowserTab { visit_with(open_blank_tab(), rigs) }
+
+pub fn open_on_phone(width: Int, height: Int, rigs: [Rig]) -> BrowserTab {
+  tab = open_blank_tab()
+  tab.add_touch_screen()
+  tab.resize(width, height)
+  visit_with(tab, rigs)
+}
+
+fn visit_with(tab: BrowserTab, rigs: [Rig]) -> BrowserTab {
   var progress = Progress()
   for rig in rigs { progress.keep(rig) }
 
-  tab = open_blank_tab()
   tab.store(:local, "progress", json.encode(progress))
   tab.visit("/")
   tab.set_frame_rate(4)
@@ -63,6 +71,15 @@ pub fn drag(tab: BrowserTab, from: (F64, F64), to: (F64, F64)) {
   tab.pointer_down()
   point_at(tab, to.0, to.1)
   tab.pointer_up()
+}
+
+pub fn scrolled(tab: BrowserTab) -> F64 { -tab.bounding_box(css("html")).y }
+
+// A slow swipe from a point of the window, whatever is there. It goes by pixels, and not meters.
+pub fn swipe(tab: BrowserTab, from: (F64, F64), by: (F64, F64)) {
+  tab.finger_down(css("html"), from.0, from.1 + scrolled(tab))
+  tab.finger_move(css("html"), from.0 + by.0, from.1 + by.1 + scrolled(tab))
+  tab.finger_up()
 }
 
 pub fn set_up(tab: BrowserTab, mounts: [Mount]) {

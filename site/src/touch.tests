@@ -1,0 +1,47 @@
+// Playing with a finger, which also has to scroll the page.
+import test_tabs { BrowserTab, css }
+import ./player { forecasts, open_on_phone, saved_by, scrolled, settle, sliders, swipe }
+import ./rigs { rig_of, solution }
+
+with test_tabs
+
+fn monday_on_phone() -> BrowserTab {
+  open_on_phone(390, 844, [rig_of(:monday, solution(:monday))])
+}
+
+// The point of the window that's this many pixels from the left end of a slider's track.
+fn on_track(tab: BrowserTab, slider: Str, along: F64) -> (F64, F64) {
+  track = tab.bounding_box(slider)
+  (track.x + along, track.y + track.height / 2.0)
+}
+
+test "a swipe that begins on a slider scrolls the page, and sets nothing" {
+  set_time_limit(2m)
+  slider = each("Tilt", "Curve", "Height", "Pole", "Time of day")
+  tab = monday_on_phone()
+  along = min(276.0, tab.bounding_box(slider).width - 20.0)
+  swipe(tab, on_track(tab, slider, along), (0.0, -260.0))
+  settle()
+  expect scrolled(tab) > 200.0
+  expect sliders(tab) == "55 24 -64 35" and tab.value("Time of day") == "420"
+  expect saved_by(tab).rig_for(:monday).mounts == solution(:monday)
+  expect forecasts(tab) == ["567", "1,458"] and tab.is_disabled("Undo")
+  expect tab.texts(css("time")) == ["07:00"]
+}
+
+test "a finger slides and taps a slider, and a swipe in between leaves Redo as it was" {
+  set_time_limit(2m)
+  tab = monday_on_phone()
+  track = tab.bounding_box("Tilt")
+  thumb = 8.0 + (track.width - 16.0) * 26.0 / 180.0
+  swipe(tab, on_track(tab, "Tilt", thumb), (track.width - thumb, 0.0))
+  expect sliders(tab) == "55 24 90 35"
+  tab.tap("Undo")
+  expect sliders(tab) == "55 24 -64 35" and tab.is_disabled("Undo")
+
+  swipe(tab, on_track(tab, "Curve", 276.0), (0.0, -260.0))
+  tab.tap("Redo")
+  expect sliders(tab) == "55 24 90 35"
+  tab.tap("Tilt")
+  expect sliders(tab) == "55 24 0 35" and saved_by(tab).rig_for(:monday).mounts[0].tilt == 0
+}
