@@ -45,3 +45,39 @@ test "a finger slides and taps a slider, and a swipe in between leaves Redo as i
   tab.tap("Tilt")
   expect sliders(tab) == "55 24 0 35" and saved_by(tab).rig_for(:monday).mounts[0].tilt == 0
 }
+
+// All that scrolling has to leave as it was.
+fn kept(tab: BrowserTab) -> List<Text> {
+  steps = "Undo {tab.is_enabled("Undo")}, Redo {tab.is_enabled("Redo")}"
+  save = tab.stored(:local, "progress") else panic("nothing is saved")
+  [save, steps, sliders(tab), tab.value("Time of day")] + tab.texts(css("time, .reading"))
+}
+
+test "no swipe up or down changes anything, whichever control it begins on" {
+  set_time_limit(4m)
+  (width, height) = each((390, 844), (844, 390))
+  tab = open_on_phone(width, height, [rig_of(:monday, solution(:monday))])
+  for tilt in ["-60", "-50"] {
+    tab.type("Tilt", tilt)
+    tab.type("Curve", "40")
+  }
+
+  tab.click("Undo")
+  settle()
+  before = kept(tab)
+  controls = css("input, button, summary")
+  for i in 0..tab.bounding_boxes(controls).size {
+    // The browser scrolls for any swipe that goes at least as far up or down as across.
+    for slant in [0.0, 1.0] {
+      // The wheel brings the control low in the window, clear of the town.
+      tab.scroll_by(css("html"), 0.0, tab.bounding_boxes(controls)[i].y - 0.6 * F64(height))
+      (box, top) = (tab.bounding_boxes(controls)[i], scrolled(tab))
+      (x, y) = ((box.x + 0.8 * box.width).round(), (box.y + min(box.height / 2.0, 25.0)).round())
+      length = min(y, 64.0)
+      across = slant * if x > 100.0 { -length } else { length }
+      swipe(tab, (x, y), (across, if top > 0.0 { length } else { -length }))
+      expect (i, kept(tab)) == (i, before)
+      expect scrolled(tab) != top
+    }
+  }
+}
