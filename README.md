@@ -17,6 +17,10 @@ Each day has its own Undo, which lasts until the page is reloaded or another tab
 
 It's written in Stet, whose pages are experimental. This one has been tried only in Chromium.
 
+## Fingers and double clicks
+
+- **A swipe that scrolls changes nothing,** wherever it begins: not the rig, the save, Undo, Redo or the held sun. A slider waits to see what a finger does, and is set only by a tap or a slide along it. A touch that stops a gliding page isn't a tap.
+
 ## Looking ahead
 
 Three aids show while no day is running and the report is closed. They follow the rig on screen, including a lens in hand, wherever the sun is held. They win nothing, save nothing and add no step to Undo.

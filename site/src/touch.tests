@@ -65,19 +65,53 @@ test "no swipe up or down changes anything, whichever control it begins on" {
   tab.click("Undo")
   settle()
   before = kept(tab)
-  controls = css("input, button, summary")
-  for i in 0..tab.bounding_boxes(controls).size {
-    // The browser scrolls for any swipe that goes at least as far up or down as across.
-    for slant in [0.0, 1.0] {
+  inputs = css("input")
+  for (controls, slant) in [(css("input, button, summary"), 0.0), (inputs, 0.9), (inputs, 1.0)] {
+    for i in 0..tab.bounding_boxes(controls).size {
       // The wheel brings the control low in the window, clear of the town.
       tab.scroll_by(css("html"), 0.0, tab.bounding_boxes(controls)[i].y - 0.6 * F64(height))
       (box, top) = (tab.bounding_boxes(controls)[i], scrolled(tab))
       (x, y) = ((box.x + 0.8 * box.width).round(), (box.y + min(box.height / 2.0, 25.0)).round())
-      length = min(y, 64.0)
-      across = slant * if x > 100.0 { -length } else { length }
-      swipe(tab, (x, y), (across, if top > 0.0 { length } else { -length }))
+      down = if top > 0.0 { min(F64(height - 1) - y, 64.0) } else { -min(y, 64.0) }
+      swipe(tab, (x, y), (-slant * down.abs(), down))
       expect (i, kept(tab)) == (i, before)
-      expect scrolled(tab) != top
+
+      // On a slider, the browser doesn't scroll for a swipe that goes just as far across as down.
+      expect slant == 1.0 or scrolled(tab) != top
     }
   }
+}
+
+test "a swipe that sets off sideways, and then scrolls, sets nothing" {
+  tab = monday_on_phone()
+  before = kept(tab)
+  tab.finger_down("Tilt", 276.0, 8.0)
+  tab.finger_move("Tilt", 285.0, 8.0)
+  tab.finger_move("Tilt", 285.0, -200.0)
+  tab.finger_up()
+  expect scrolled(tab) > 100.0 and kept(tab) == before
+}
+
+test "a second finger that lands on a slider while the page scrolls sets nothing" {
+  tab = monday_on_phone()
+  before = kept(tab)
+  tab.finger_down(css(".drawer"), 20.0, 20.0)
+  tab.finger_move(css(".drawer"), 20.0, -40.0)
+  tab.finger_down("Tilt", 276.0, 8.0, finger: 2)
+  tab.finger_up(finger: 2)
+  tab.finger_up()
+  expect scrolled(tab) > 0.0 and kept(tab) == before
+}
+
+test "a slider follows a sliding finger before it's lifted, and the keys after a swipe" {
+  tab = monday_on_phone()
+  width = tab.bounding_box("Time of day").width
+  tab.finger_down("Time of day", 20.0, 8.0)
+  tab.finger_move("Time of day", width / 2.0, 14.0)
+  expect tab.texts(css("time")) == ["12:00"]
+  tab.finger_up()
+
+  swipe(tab, on_track(tab, "Time of day", 20.0), (0.0, -100.0))
+  tab.press_in("Time of day", "right")
+  expect tab.texts(css("time")) == ["12:02"]
 }

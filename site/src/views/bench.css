@@ -57,7 +57,7 @@ header { display: flex; flex-wrap: wrap; grid-column: 1 / -1; align-items: basel
 header button { margin-inline-start: auto; }
 
 .slider { display: flex; flex-wrap: wrap; justify-content: space-between; font-size: 0.85rem; }
-.slider input { width: 100%; }
+.slider :global(input) { width: 100%; }
 
 /* Beside the chart, the bench is narrow and has no height to spare. */
 @media (width >= 44rem) {

@@ -10,6 +10,7 @@ import ../lens {
 import ../sun
 import ../week { Weekday }
 import ../workshop
+import ./slider { Slider }
 
 pub view Bench() {
   <fieldset class="bench" aria-label="Workbench" disabled={daytime.is_running}>
@@ -99,7 +100,7 @@ view Controls(mount: Mount) {
       <Icon name={icons.archive}/>"Put away"
     </button>
   </header>
-  <Slider
+  <Setting
     label="Curve"
     low={hollowest}
     high={roundest}
@@ -107,7 +108,7 @@ view Controls(mount: Mount) {
     reading={describe_curve(mount.curve)}
     on.slide={slide("curve", Mount { ..mount, curve: value })}
   />
-  <Slider
+  <Setting
     label="Tilt"
     low={-steepest}
     high={steepest}
@@ -115,7 +116,7 @@ view Controls(mount: Mount) {
     reading={describe_tilt(mount.tilt)}
     on.slide={slide("tilt", Mount { ..mount, tilt: value })}
   />
-  <Slider
+  <Setting
     label="Height"
     low={lowest}
     high={highest}
@@ -123,7 +124,7 @@ view Controls(mount: Mount) {
     reading="{mount.height} m"
     on.slide={slide("height", Mount { ..mount, height: value })}
   />
-  <Slider
+  <Setting
     label="Pole"
     low={first_place}
     high={last_place}
@@ -133,18 +134,17 @@ view Controls(mount: Mount) {
   />
 }
 
-view Slider(label: Str, low: Int, high: Int, setting: Int, reading: Str, on.slide: Int) {
+view Setting(label: Str, low: Int, high: Int, setting: Int, reading: Str, on.slide: Int) {
   <div class="slider">
     <span>{label}</span>
     <span class="muted reading">{reading}</span>
-    <input
-      type="range"
+    <Slider
       aria-label={label}
       aria-valuetext={reading}
       min={low}
       max={high}
-      value={setting}
-      on.input={on.slide(value)}
+      setting={setting}
+      on.slide={on.slide(value)}
     />
   </div>
 }

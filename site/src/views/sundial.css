@@ -4,7 +4,7 @@ time { width: 3.2em; font: 700 1.25rem var(--font-heading); font-variant-numeric
 small { width: 9rem; text-align: end; }
 
 .track { flex: 1; }
-input { display: block; width: 100%; }
+.track :global(input) { display: block; width: 100%; }
 
 /* The margin is half the slider's thumb, so that the marks line up with its middle. */
 .hours { position: relative; height: 9px; margin-inline: 8px; }

@@ -2,22 +2,22 @@
 import ../daytime
 import ../sun { sunrise, sunset, tick }
 import ../workshop
+import ./slider { Slider }
 import ./stage
 
 pub view Sundial() {
   <div class="sundial">
     <time>{sun.clock(stage.shot.minute)}</time>
     <div class="track">
-      <input
-        type="range"
+      <Slider
         aria-label="Time of day"
         aria-valuetext={sun.clock(stage.shot.minute)}
         min={sunrise}
         max={sunset}
         step={tick}
-        value={stage.shot.minute}
+        setting={stage.shot.minute}
         disabled={daytime.is_running}
-        on.input={workshop.hold_sun(value)}
+        on.slide={workshop.hold_sun(value)}
       />
       <div class="hours" aria-hidden="true">
         for order in workshop.rig.weekday.orders() {
