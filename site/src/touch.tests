@@ -1,6 +1,6 @@
 // Playing with a finger, which also has to scroll the page.
-import test_tabs { BrowserTab, css }
-import ./player { forecasts, open_on_phone, saved_by, scrolled, settle, sliders, swipe }
+import test_tabs { BrowserTab, css, wait }
+import ./player { forecasts, on_canvas, open_on_phone, saved_by, scrolled, settle, sliders, swipe }
 import ./rigs { rig_of, solution }
 
 with test_tabs
@@ -114,4 +114,53 @@ test "a slider follows a sliding finger before it's lifted, and the keys after a
   swipe(tab, on_track(tab, "Time of day", 20.0), (0.0, -100.0))
   tab.press_in("Time of day", "right")
   expect tab.texts(css("time")) == ["12:02"]
+}
+
+// Swipes in the middle of the window until all of the target is in it.
+fn swipe_to(tab: BrowserTab, target: Str, width: Int, height: Int) {
+  for _ in 0..20 {
+    box = tab.bounding_box(target)
+    if box.y >= 0.0 and box.y + box.height <= F64(height) { return }
+    swipe(
+      tab,
+      (0.7 * F64(width), 0.5 * F64(height)),
+      (0.0, if box.y < 0.0 { 150.0 } else { -150.0 }),
+    )
+  }
+
+  panic("no swipe reaches the target")
+}
+
+test "on a phone that's held sideways, swipes reach the controls before, in and after a run" {
+  set_time_limit(3m)
+  (width, height, skips) =
+    each((844, 390, true), (844, 340, true), (667, 331, true), (844, 390, false))
+  tab = open_on_phone(width, height, [])
+  swipe_to(tab, "Run the day", width, height)
+  tab.tap("Run the day")
+  town = tab.bounding_box(css("#town"))
+  expect town.y <= 1.0 and town.y + town.height >= F64(height) - 1.0
+  if skips {
+    swipe_to(tab, "Skip to evening", width, height)
+    tab.tap("Skip to evening")
+  } else {
+    wait(20s)
+  }
+
+  tab.tap("Back to the lenses")
+  for target in ["Curve", "Pole", "Run the day", "Mon"] { swipe_to(tab, target, width, height) }
+  expect sliders(tab) == "42 25 -64 30"
+}
+
+// The point of the window that shows a point of the town.
+fn in_window(tab: BrowserTab, x: F64, y: F64) -> (F64, F64) {
+  (town, (across, down)) = (tab.bounding_box(css("#town")), on_canvas(tab, x, y))
+  (town.x + across, town.y + down)
+}
+
+test "a finger drags a lens straight up, and doesn't scroll" {
+  tab = open_on_phone(844, 390, [])
+  (from, to) = (in_window(tab, 42.0, 25.0), in_window(tab, 42.0, 40.0))
+  swipe(tab, from, (0.0, to.1 - from.1))
+  expect sliders(tab) == "42 40 -64 30" and scrolled(tab) == 0.0
 }
