@@ -164,3 +164,44 @@ test "a finger drags a lens straight up, and doesn't scroll" {
   swipe(tab, from, (0.0, to.1 - from.1))
   expect sliders(tab) == "42 40 -64 30" and scrolled(tab) == 0.0
 }
+
+// Swipes from the corners of a 44 px square, by turns, to one end and then the other. It returns
+// the place in `controls` of each one that was never all in the window and clear of the town.
+fn never_seen(tab: BrowserTab, controls: Str, width: Int, height: Int) -> List<Int> {
+  var is_seen = tab.bounding_boxes(controls).map(_ => false)
+  var (corner, stride) = (0, 0.4 * F64(height))
+  for down in [-stride, stride] {
+    loop {
+      (boxes, town) = (tab.bounding_boxes(controls), tab.bounding_box(css(".scene")))
+      is_pinned = town.y == 0.0 and tab.count(css("dialog")) == 0
+      for i, box in boxes {
+        is_covered = is_pinned and box.overlaps(town) and box.y + box.height > town.height
+        if box.y >= 0.0 and box.y + box.height <= F64(height) and not is_covered {
+          is_seen[i] = true
+        }
+      }
+
+      corner += 1
+      from = (F64(width - 70 + 44 * (corner % 2)), F64(height / 2 - 22 + 44 * (corner / 2 % 2)))
+      swipe(tab, from, (0.0, down))
+      if tab.bounding_boxes(controls) == boxes { break }
+    }
+  }
+
+  List.filled_by(is_seen.size, i => i).filter(i => not is_seen[i])
+}
+
+test "in a window of any shape, at any stage, swipes bring every control into sight" {
+  set_time_limit(4m)
+  (width, height) = each((667, 331), (930, 400), (1100, 420), (360, 640), (500, 510))
+  tab = open_on_phone(width, height, [rig_of(:saturday, solution(:saturday))])
+  tab.click("Sat")
+  for step in ["Run the day", "Skip to evening", "Back to the lenses", "How to play", "Close"] {
+    tab.tap(step)
+    within = if tab.count(css("dialog")) > 0 { "dialog" } else { ".game" }
+    controls = css("{within} :is(input, button, summary)")
+    expect (step, never_seen(tab, controls, width, height)) == (step, [])
+  }
+
+  expect saved_by(tab).rig_for(:saturday).mounts == solution(:saturday)
+}
