@@ -20,6 +20,7 @@ It's written in Stet, whose pages are experimental. This one has been tried only
 ## Fingers and double clicks
 
 - **A swipe that scrolls changes nothing,** wherever it begins: not the rig, the save, Undo, Redo or the held sun. A slider waits to see what a finger does, and is set only by a tap or a slide along it. A touch that stops a gliding page isn't a tap.
+- **A swipe on the picture scrolls too,** unless it begins on a lens, or on the selected lens's handles or knob. Then it drags that, and no finger scrolls until it's let go. So swipes reach every control in any window, and starting a day brings the town back into sight.
 
 ## Looking ahead
 

@@ -75,10 +75,15 @@ pub fn drag(tab: BrowserTab, from: (F64, F64), to: (F64, F64)) {
 
 pub fn scrolled(tab: BrowserTab) -> F64 { -tab.bounding_box(css("html")).y }
 
+// The selector of all that can be touched just now.
+pub fn uppermost(tab: BrowserTab) -> Text { if tab.count(css("dialog")) > 0 { "dialog" } else { "html" } }
+
 // A slow swipe from a point of the window, whatever is there. It goes by pixels, and not meters.
 pub fn swipe(tab: BrowserTab, from: (F64, F64), by: (F64, F64)) {
-  tab.finger_down(css("html"), from.0, from.1 + scrolled(tab))
-  tab.finger_move(css("html"), from.0 + by.0, from.1 + by.1 + scrolled(tab))
+  surface = uppermost(tab)
+  box = tab.bounding_box(css(surface))
+  tab.finger_down(css(surface), from.0 - box.x, from.1 - box.y)
+  tab.finger_move(css(surface), from.0 + by.0 - box.x, from.1 + by.1 - box.y)
   tab.finger_up()
 }
 

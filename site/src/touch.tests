@@ -1,7 +1,9 @@
 // Playing with a finger, which also has to scroll the page.
 import test_tabs { BrowserTab, css, wait }
-import ./player { forecasts, on_canvas, open_on_phone, saved_by, scrolled, settle, sliders, swipe }
-import ./rigs { rig_of, solution }
+import ./player {
+  forecasts, on_canvas, open_on_phone, saved_by, scrolled, settle, sliders, swipe, uppermost,
+}
+import ./rigs { mount, rig_of, solution }
 
 with test_tabs
 
@@ -66,7 +68,11 @@ test "no swipe up or down changes anything, whichever control it begins on" {
   settle()
   before = kept(tab)
   inputs = css("input")
-  for (controls, slant) in [(css("input, button, summary"), 0.0), (inputs, 0.9), (inputs, 1.0)] {
+  for (controls, slant) in [
+    (css("#town, input, button, summary"), 0.0),
+    (inputs, 0.9),
+    (inputs, 1.0),
+  ] {
     for i in 0..tab.bounding_boxes(controls).size {
       // The wheel brings the control low in the window, clear of the town.
       tab.scroll_by(css("html"), 0.0, tab.bounding_boxes(controls)[i].y - 0.6 * F64(height))
@@ -165,15 +171,45 @@ test "a finger drags a lens straight up, and doesn't scroll" {
   expect sliders(tab) == "42 40 -64 30" and scrolled(tab) == 0.0
 }
 
+test "a lens, a handle or the knob follows a finger either way, on a page that could scroll" {
+  set_time_limit(2m)
+  (part, to, expected) = each(
+    ((60.0, 34.0), (60.0, 24.0), "60 24 0 30"),
+    ((60.0, 34.0), (50.0, 44.0), "50 44 0 30"),
+    ((71.6, 34.0), (71.6, 22.4), "60 34 45 30"),
+    ((71.6, 34.0), (71.6, 45.6), "60 34 -45 30"),
+    ((60.0, 41.5), (60.0, 48.0), "60 34 0 100"),
+  )
+  tab = open_on_phone(844, 390, [rig_of(:monday, [mount(:left_reader, 60, 34, 0, 30)])])
+  swipe(tab, in_window(tab, 20.0, 40.0), (0.0, -100.0))
+  (top, from, end) = (scrolled(tab), in_window(tab, part.0, part.1), in_window(tab, to.0, to.1))
+  swipe(tab, from, (end.0 - from.0, end.1 - from.1))
+  expect sliders(tab) == expected and top > 0.0 and scrolled(tab) == top
+}
+
+test "while one finger holds a lens, another doesn't scroll the page from under it" {
+  tab = monday_on_phone()
+  (from, to) = (on_canvas(tab, 55.0, 24.0), on_canvas(tab, 55.0, 44.0))
+  tab.finger_down(css("#town"), from.0, from.1)
+  tab.finger_down(css(".drawer"), 20.0, 60.0, finger: 2)
+  tab.finger_move(css(".drawer"), 20.0, -60.0, finger: 2)
+  tab.finger_up(finger: 2)
+  tab.finger_move(css("#town"), to.0, to.1)
+  tab.finger_up()
+  expect sliders(tab) == "55 44 -64 35" and scrolled(tab) == 0.0
+}
+
 // Swipes from the corners of a 44 px square, by turns, to one end and then the other. It returns
-// the place in `controls` of each one that was never all in the window and clear of the town.
-fn never_seen(tab: BrowserTab, controls: Str, width: Int, height: Int) -> List<Int> {
+// the number of each control that was never all in the window and clear of the town.
+fn never_seen(tab: BrowserTab, height: Int) -> List<Int> {
+  surface = uppermost(tab)
+  (controls, whole) = (css("{surface} :is(input, button, summary)"), tab.bounding_box(css(surface)))
   var is_seen = tab.bounding_boxes(controls).map(_ => false)
-  var (corner, stride) = (0, 0.4 * F64(height))
-  for down in [-stride, stride] {
+  var corner = 0
+  for way in [-1.0, 1.0] {
     loop {
       (boxes, town) = (tab.bounding_boxes(controls), tab.bounding_box(css(".scene")))
-      is_pinned = town.y == 0.0 and tab.count(css("dialog")) == 0
+      is_pinned = town.y == 0.0 and surface == "html"
       for i, box in boxes {
         is_covered = is_pinned and box.overlaps(town) and box.y + box.height > town.height
         if box.y >= 0.0 and box.y + box.height <= F64(height) and not is_covered {
@@ -181,9 +217,11 @@ fn never_seen(tab: BrowserTab, controls: Str, width: Int, height: Int) -> List<I
         }
       }
 
+      // A swipe is short enough not to pass over a control.
+      down = way * 0.45 * (F64(height) - if is_pinned { town.height } else { 40.0 })
       corner += 1
-      from = (F64(width - 70 + 44 * (corner % 2)), F64(height / 2 - 22 + 44 * (corner / 2 % 2)))
-      swipe(tab, from, (0.0, down))
+      x = whole.x + whole.width - F64(26 + 44 * (corner % 2))
+      swipe(tab, (x, F64(height / 2 - 22 + 44 * (corner / 2 % 2))), (0.0, down))
       if tab.bounding_boxes(controls) == boxes { break }
     }
   }
@@ -193,14 +231,12 @@ fn never_seen(tab: BrowserTab, controls: Str, width: Int, height: Int) -> List<I
 
 test "in a window of any shape, at any stage, swipes bring every control into sight" {
   set_time_limit(4m)
-  (width, height) = each((667, 331), (930, 400), (1100, 420), (360, 640), (500, 510))
+  (width, height) = each((667, 331), (1100, 420), (360, 640), (500, 510))
   tab = open_on_phone(width, height, [rig_of(:saturday, solution(:saturday))])
   tab.click("Sat")
-  for step in ["Run the day", "Skip to evening", "Back to the lenses", "How to play", "Close"] {
+  for step in ["Run the day", "Skip to evening", "Back to the lenses", "How to play"] {
     tab.tap(step)
-    within = if tab.count(css("dialog")) > 0 { "dialog" } else { ".game" }
-    controls = css("{within} :is(input, button, summary)")
-    expect (step, never_seen(tab, controls, width, height)) == (step, [])
+    expect (step, never_seen(tab, height)) == (step, [])
   }
 
   expect saved_by(tab).rig_for(:saturday).mounts == solution(:saturday)

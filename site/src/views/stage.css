@@ -1,4 +1,4 @@
-.stage { position: relative; container-type: inline-size; user-select: none; touch-action: none; }
+.stage { position: relative; container-type: inline-size; user-select: none; touch-action: manipulation; }
 .can-grab { cursor: grab; }
 .grabbing { cursor: grabbing; }
 

@@ -1,4 +1,5 @@
 // The picture of the town, with the buildings' names under it.
+import browser
 import page
 import ../daytime
 import ../diary
@@ -34,6 +35,18 @@ fn reach_of(event: PointerEvent) -> F64 {
 
 pub view Stage() {
   var is_over_lens = false
+  var is_mouse = true
+
+  // A finger scrolls the page from the picture too, unless one has hold of a lens.
+  live pins_page = workshop.is_dragging and not @is_mouse
+
+  // A second finger may land anywhere.
+  task pin_page {
+    run while @pins_page
+
+    document.on_touchmove(touch => touch.prevent_default(), passive: false)
+    await until not @pins_page
+  }
 
   // In a short window, the player may have scrolled past the town to reach Run the day.
   task show_town {
@@ -51,6 +64,7 @@ pub view Stage() {
       tabindex="0"
       on.keydown={keys.press(event, keys.on_picture)}
       on.pointerdown={
+        if not workshop.is_dragging { @is_mouse = not (event.touch or event.pen) }
         if event.button == 0 { workshop.grab(event.id, point_of(event), reach_of(event)) }
       }
       on.pointermove={
@@ -59,6 +73,7 @@ pub view Stage() {
       }
       on.pointerup={workshop.let_go(event.id)}
       on.pointercancel={workshop.cancel_drag()}
+      on.touchmove={if @pins_page { event.prevent_default() }}
     />
     <Signs/>
     if diary.progress.is_untouched() and not daytime.is_running {
