@@ -61,3 +61,11 @@ pub fn through_a_pane() -> List<Mount> {
     mount(:monocle, 101, 23, 0, 0),
   ]
 }
+
+// On Friday, the readers scorch the beekeeper's together, far from the monocle.
+pub fn with_a_bystander() -> List<Mount> {
+  [
+    mount(:left_reader, 86, 29, 1, 11), mount(:right_reader, 68, 45, -51, 27),
+    mount(:monocle, 20, 23, 0, 0),
+  ]
+}

@@ -1,7 +1,7 @@
 import test_tabs { BrowserTab, becomes_true, css, open_tab, role, wait }
 import ../lens { Mount }
 import ../player { open_with, run_to_evening, set_up }
-import ../rigs { mount, rig_of, scorcher, solution, through_a_pane, whole_day }
+import ../rigs { mount, rig_of, scorcher, solution, through_a_pane, whole_day, with_a_bystander }
 import ../town { Building }
 
 with test_tabs
@@ -90,4 +90,15 @@ test "the report and Adjust name the lens that focused the light, even once it's
   tab.click("Put away")
   tab.click("Report")
   expect tab.texts(css(".blame")) == [blame]
+}
+
+test "a lens across town isn't blamed, or selected by Adjust" {
+  set_time_limit(2m)
+  tab = open_with([rig_of(:friday, with_a_bystander())])
+  tab.click("Fri")
+  run_to_evening(tab)
+  expect tab.texts(css(".blame"))
+    == ["The beekeeper's thatch began to smoke at 08:30, in light from the right reader."]
+  tab.click("Adjust at 08:30")
+  expect tab.texts(css(".controls h3")) == ["Right reader"]
 }
