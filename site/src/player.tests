@@ -76,7 +76,9 @@ pub fn drag(tab: BrowserTab, from: (F64, F64), to: (F64, F64)) {
 pub fn scrolled(tab: BrowserTab) -> F64 { -tab.bounding_box(css("html")).y }
 
 // The selector of all that can be touched just now.
-pub fn uppermost(tab: BrowserTab) -> Text { if tab.count(css("dialog")) > 0 { "dialog" } else { "html" } }
+pub fn uppermost(tab: BrowserTab) -> Text {
+  if tab.count(css("dialog")) > 0 { "dialog" } else { "html" }
+}
 
 // A slow swipe from a point of the window, whatever is there. It goes by pixels, and not meters.
 pub fn swipe(tab: BrowserTab, from: (F64, F64), by: (F64, F64)) {

@@ -33,7 +33,8 @@ pub view Slider(setting: Int, on.slide: Int, ...input) {
     if wanted is some(spot) { on.slide(spot) }
   }
 
-  // A finger that stops a gliding page can't be canceled, and one that joins a scroll is no pointer.
+  // A finger that stops a gliding page can't be canceled, and one that joins a scroll is no
+  // pointer.
   fn land(touch: TouchEvent) {
     stops_glide = not touch.cancelable and touch.time_stamp - @last_scroll < glide_gap
     if stops_glide or @finger is :away { @finger = :scrolling }
