@@ -161,10 +161,22 @@ fn light_without(lens: Lens, rig: Rig, smoke: Smoke) -> Int {
   heat.shine(scene, sun.rays_in_tick(smoke.minute), smoke.minute, cold).thatch[smoke.meter]
 }
 
+// Whether any of the light that landed on the smoking spot in that tick had met this lens's glass.
+spec fn reached_spot(lens: Lens, rig: Rig, smoke: Smoke) -> Bool {
+  any ray in sun.rays_in_tick(smoke.minute) {
+    path = Scene(rig.mounts).trace(ray)
+    heat.heat_for(smoke.meter, path.landing) > 0
+      and any leg in path.legs { leg.surface == :face(lens) }
+  }
+}
+
 // The lens without which the spot would have had the least light, when it began to smoke.
 pub fn Day.culprit(self, smoke: Smoke) -> Mount? {
   spec landed = sun.rays_in_tick(smoke.minute).map(ray => Scene(@rig.mounts).trace(ray).landing)
   claim if result is some(blamed) { @rig.mounts.has(blamed) } else { @rig.mounts.is_empty() }
+
+  // The report says that the smoke began in this lens's light.
+  claim if result is some(blamed) { reached_spot(blamed.lens, @rig, smoke) }
 
   // Putting away any other lens would leave at least as much light on the spot.
   claim if result is some(blamed) {
