@@ -45,7 +45,8 @@ The ticket doesn't say what becomes of a lens that can't come. The rules of a ri
 
 ## Blame and saves
 
-- **Smoke is blamed on the lens whose removal would help most.** That's the mounted lens without which the least light would land on the meter where the roof first smoked, in that tick, with the other lenses left as they are. A tie goes to the lens at which the most of that spot's light last turned, and then to the first in that day's drawer. One lens is blamed even if the roof would still smoke without it. The report's sentence, the replay's framing and "Adjust" all use that lens, judged on the rig that was run.
+- **Smoke is blamed on a lens whose light was on the spot.** The spot is the meter where the roof first smoked, and some of the light that landed there in that tick has to have met the lens's glass, anywhere along its path. Of those lenses, it's the one without which the least light would land there, with the other lenses left as they are. A tie goes to the lens at which the most of that spot's light last turned, and then to the first in that day's drawer. The report's sentence, the replay's framing and "Adjust" all use that lens, judged on the rig that was run.
+- **Limit: blame goes by that one tick,** and not by the day. One lens is blamed even if the roof would still smoke without it, and even if putting away another would stop the smoke.
 - **A damaged save is salvaged.** Every win that names a weekday is kept, and each day's first sound rig. A bad rig is dropped whole, and a day that's left with none starts as on a first visit, but keeps its win. The page opens on the saved day, or on Monday if that can't be read. Text that isn't a JSON object gives a fresh week. A tab that's already open goes by the same salvage, and not by what it showed before.
 - **The page says that it was damaged,** until that's dismissed or the page is reloaded, and names each day that had a bad rig and no sound one. A second rig for a day, or a saved day that can't be read, counts as damage too. Nothing is saved until the player's next change, so a reload before then finds the same damage again.
 - **The damaged text is kept** as "progress.unread" before it's saved over, or as "progress.unread.2" and so on if that holds an earlier one. The next save, from any tab, has all that was salvaged.
@@ -105,9 +106,8 @@ The proofs are about the game's calculations, and about which code can reach a s
 - Proved: neither making the figures nor choosing a row can reach the code that saves a win or a change to a rig, or that ends a step of Undo.
 
 **The right lens is blamed.**
-- Proved: in the tick when the smoke began, putting away any other one lens would leave at least as much light on the spot. Ties go as "Blame and saves" says.
-- Not proved, and not always so: that any of the blamed lens's light reached the spot, though the report says that it did. REVIEWS.md has a rig in which a lens across town is blamed.
-- Only tested: that the order of mounting makes no difference, that the sentence and "Adjust" use that lens, and that the sentence stays the same once the rig has changed.
+- Proved: in the tick when the smoke began, some of the light on the spot had met the blamed lens's glass, and putting away any other such lens would leave at least as much there. Ties go as "Blame and saves" says. A lens is blamed whenever any lens's light was on the spot.
+- Only tested: that the bare sun is too weak to start smoke, so that there always is such a lens, that the order of mounting makes no difference, that the sentence and "Adjust" use that lens, and that the sentence stays the same once the rig has changed.
 
 **Damage to one rig or win costs no other.**
 - Proved: a save is salvaged if it can't be read whole, and only then. Of the rigs and wins that are picked out of it, the week keeps every win and each day's first rig. No week has two rigs for a day.

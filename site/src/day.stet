@@ -170,25 +170,45 @@ spec fn reached_spot(lens: Lens, rig: Rig, smoke: Smoke) -> Bool {
   }
 }
 
-// The lens without which the spot would have had the least light, when it began to smoke.
+fn is_in_light(lens: Lens, rig: Rig, smoke: Smoke) -> Bool {
+  claim result == reached_spot(lens, rig, smoke)
+
+  scene = Scene(rig.mounts)
+  sun.rays_in_tick(smoke.minute).any(ray => {
+    path = scene.trace(ray)
+    heat.thatch_under(path.landing) == smoke.meter
+      and path.landing.energy > 0
+      and path.legs.any(leg => leg.surface == :face(lens))
+  })
+}
+
+// Of the lenses whose light was on the spot when it began to smoke, the one without which it would
+// have had the least.
 pub fn Day.culprit(self, smoke: Smoke) -> Mount? {
   spec landed = sun.rays_in_tick(smoke.minute).map(ray => Scene(@rig.mounts).trace(ray).landing)
-  claim if result is some(blamed) { @rig.mounts.has(blamed) } else { @rig.mounts.is_empty() }
+  claim if result is some(blamed) {
+    @rig.mounts.has(blamed)
+  } else {
+    every mount in @rig.mounts { not reached_spot(mount.lens, @rig, smoke) }
+  }
 
   // The report says that the smoke began in this lens's light.
   claim if result is some(blamed) { reached_spot(blamed.lens, @rig, smoke) }
 
-  // Putting away any other lens would leave at least as much light on the spot.
+  // Putting away any other such lens would leave at least as much light on the spot.
   claim if result is some(blamed) {
     every other in @rig.mounts {
-      left_without(other.lens, @rig, smoke) >= left_without(blamed.lens, @rig, smoke)
+      if reached_spot(other.lens, @rig, smoke) {
+        left_without(other.lens, @rig, smoke) >= left_without(blamed.lens, @rig, smoke)
+      }
     }
   }
 
   // A tie goes to the lens at which the most of that light last turned, and then by the drawer.
   claim if result is some(blamed) {
     every other in @rig.mounts {
-      if left_without(other.lens, @rig, smoke) == left_without(blamed.lens, @rig, smoke) {
+      if reached_spot(other.lens, @rig, smoke)
+          and left_without(other.lens, @rig, smoke) == left_without(blamed.lens, @rig, smoke) {
         lead =
           light_from(blamed.lens, smoke.meter, landed) - light_from(other.lens, smoke.meter, landed)
         lead > 0 or (lead == 0 and @place_in_drawer(blamed.lens) <= @place_in_drawer(other.lens))
@@ -198,13 +218,38 @@ pub fn Day.culprit(self, smoke: Smoke) -> Mount? {
 
   scene = Scene(@rig.mounts)
   landings = sun.rays_in_tick(smoke.minute).map(ray => scene.trace(ray).landing)
-  @rig.mounts.min_by(
+  suspects = @rig.mounts.filter(mount => is_in_light(mount.lens, @rig, smoke))
+  chosen = suspects.min_by(
     mount => (
       light_without(mount.lens, @rig, smoke),
       -light_from(mount.lens, smoke.meter, landings),
       @place_in_drawer(mount.lens),
     )
   )
+
+  // The choice is the best of the suspects, and they're all the lenses whose light reached the
+  // spot.
+  prove every mount in @rig.mounts {
+    if reached_spot(mount.lens, @rig, smoke) { suspects.has(mount) }
+  }
+
+  prove if chosen is some(blamed) {
+    every other in suspects {
+      left_without(other.lens, @rig, smoke) >= left_without(blamed.lens, @rig, smoke)
+    }
+  }
+
+  prove if chosen is some(blamed) {
+    every other in suspects {
+      if left_without(other.lens, @rig, smoke) == left_without(blamed.lens, @rig, smoke) {
+        lead =
+          light_from(blamed.lens, smoke.meter, landed) - light_from(other.lens, smoke.meter, landed)
+        lead > 0 or (lead == 0 and @place_in_drawer(blamed.lens) <= @place_in_drawer(other.lens))
+      }
+    }
+  }
+
+  chosen
 }
 
 fn Day.place_in_drawer(self, lens: Lens) -> Int {

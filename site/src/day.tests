@@ -87,9 +87,30 @@ test "of two lenses that a beam needs alike, its last is blamed, whichever was m
   expect blames(day) == ["inn 13:16 east_moon", "weaver 14:06 monocle"]
 }
 
-test "if no lens makes any difference, the first in the drawer is blamed" {
+test "of two lenses that a beam needs alike, and that aren't its last, the drawer's first is blamed" {
+  mounts: List<Mount> = [
+    mount(:monocle, 40, 46, 0, 0), mount(:left_reader, 62, 34, 0, 20),
+    mount(:right_reader, 84, 23, 10, 30),
+  ]
+  rig = rig_of(:friday, if each(true, false) { mounts } else { mounts.reversed() })
+  smoke = Smoke { building: :beekeeper, minute: 480, meter: 111 }
+  expect crossed(rig, smoke) == [:monocle, :left_reader, :right_reader]
+  expect mounts.map(it => glare_without(it.lens, rig, smoke)) == [0, 0, 350]
+  expect Day(rig).culprit(smoke)?.lens == :left_reader
+}
+
+test "if no lens's light is on the spot, none is blamed" {
   day = Day(rig_of(:saturday, [mount(:smoked, 10, 23, 0, 0), mount(:monocle, 40, 23, 0, 0)]))
-  expect day.culprit(Smoke { building: :beekeeper, minute: sun.noon, meter: 110 })?.lens == :monocle
+  expect day.culprit(Smoke { building: :beekeeper, minute: sun.noon, meter: 110 }) is none
+}
+
+// Smoke begins only in a tick that brings the spot as many suns as the smoke point, so it always
+// has a lens to blame.
+test "in no tick does the bare sun bring a meter of thatch any day's smoke point" {
+  for minute in sunrise..sunset by tick {
+    brightest = one_tick(Rig(:friday), minute).thatch.max() else panic("the town is empty")
+    expect Weekday.all.all(weekday => brightest < weekday.smoke_point * sun.full_sun)
+  }
 }
 
 test "a lens that scorches a roof by itself is blamed" {
@@ -110,7 +131,21 @@ fn one_tick(rig: Rig, minute: Minute) -> Reading {
   heat.shine(Scene(rig.mounts), sun.rays_in_tick(minute), minute, Reading { minute })
 }
 
-test "under any rig, no lens eases a roof's hottest spot more than the one that's blamed" (
+// The lenses that the light on the spot came through, read off its paths.
+fn crossed(rig: Rig, smoke: Smoke) -> List<Lens> {
+  var lenses = List<Lens>()
+  for ray in sun.rays_in_tick(smoke.minute) {
+    path = Scene(rig.mounts).trace(ray)
+    if heat.thatch_under(path.landing) != smoke.meter or path.landing.energy == 0 { continue }
+    for leg in path.legs {
+      if leg.surface is :face(lens) and not lenses.has(lens) { lenses.push(lens) }
+    }
+  }
+
+  lenses
+}
+
+test "under any rig, of the lenses that light the hottest spot, the blamed one eases it most" (
   mounts: [Mount; 8],
   minute: Minute,
 ) {
@@ -123,8 +158,9 @@ test "under any rig, no lens eases a roof's hottest spot more than the one that'
   reading = one_tick(rig, minute)
   building = Building.all.max_by(it => reading.thatch_heat(it)) else panic("the town is empty")
   smoke = Smoke { building, minute, meter: reading.hottest_meter(building) }
-  blamed = Day(rig).culprit(smoke) else panic("no lens is blamed")
-  expect rig.mounts.map(it => glare_without(it.lens, rig, smoke)).min()
-    == glare_without(blamed.lens, rig, smoke)
+  (blamed, suspects) = (Day(rig).culprit(smoke), crossed(rig, smoke))
+  expect suspects.map(lens => glare_without(lens, rig, smoke)).min()
+    == blamed.map(it => glare_without(it.lens, rig, smoke))
+  if blamed is some(it) { expect suspects.has(it.lens) }
   expect Day(rig_of(:saturday, rig.mounts.reversed())).culprit(smoke) == blamed
 }
