@@ -1,5 +1,5 @@
 // Borrowing another day's setup, as a player does it.
-import test_tabs { BrowserTab, css, open_tab, role }
+import test_tabs { BrowserTab, css, open_tab, role, wait }
 import ./player {
   forecasts, open_with, run_to_evening, save_from_other_tab, saved_by, settle, sliders,
 }
@@ -198,6 +198,49 @@ test "the keyboard can borrow, and a day's first letter isn't taken for a shortc
   expect tab.is_focused("Borrow from")
   tab.press("ctrl+z")
   expect saved_mounts(tab, :friday) == [own]
+}
+
+const both_put_up = "Borrowed from Monday. Put up the left reader and right reader."
+
+fn notices(tab: BrowserTab) -> List<Text> { tab.texts(css(".toast > span")) }
+
+test "a borrowing's notice goes with Undo, and Redo doesn't bring it back" {
+  tab = after_monday(:tuesday, [])
+  borrow_from(tab, "Monday")
+  expect notices(tab) == [both_put_up]
+  tab.click("Undo")
+  expect notices(tab) == []
+  tab.click("Redo")
+  expect notices(tab) == [] and saved_mounts(tab, :tuesday) == solution(:monday)
+}
+
+test "a borrowing's notice goes when a lens is put away, or another day is opened" {
+  tab = after_monday(:tuesday, [])
+  borrow_from(tab, "Monday")
+  steps: List<Text> = if each(true, false) { ["Put away"] } else { ["Sat", "Tue"] }
+  for step in steps {
+    tab.click(step)
+    expect notices(tab) == []
+  }
+}
+
+test "a borrowing's notice stays its ten seconds, though the sun is moved or a lens selected" {
+  tab = after_monday(:tuesday, [])
+  borrow_from(tab, "Monday")
+  tab.type("Time of day", "720")
+  tab.click("Right reader")
+  wait(9s)
+  expect notices(tab) == [both_put_up]
+  wait(1s)
+  expect notices(tab) == []
+}
+
+test "closing a borrowing's notice doesn't bring back the one that it replaced" {
+  tab = after_monday(:tuesday, [])
+  for _ in 0..2 { borrow_from(tab, "Monday") }
+  expect notices(tab) == ["Nothing changed by borrowing from Monday."]
+  tab.click("Dismiss")
+  expect notices(tab) == []
 }
 
 test "at 1280 by 800, a long notice hides nothing that Saturday's player needs" {
