@@ -1,5 +1,5 @@
 import random
-import test_tabs { BrowserTab, open_tab, role }
+import test_tabs { BrowserTab, css, open_tab, role }
 import ./lens { Mount }
 import ./player { open_with, run_to_evening, save_from_other_tab, saved_by, sliders }
 import ./rigs { mount, rig_of, solution, whole_day }
@@ -102,8 +102,8 @@ fn Drafts.step_by(edit self, count: Int) {
   if 0 <= @at + count < @versions.size { (@at, @last_slider) = (@at + count, none) }
 }
 
-// Monday's and Tuesday's work.
-data Model { days: List<Drafts>, weekday: Weekday = :monday }
+// Monday's and Tuesday's work, and the first sentence of the notice that's showing.
+data Model { days: List<Drafts>, weekday: Weekday = :monday, notice: Text? = none }
 
 fn Model.other_day(self) -> Weekday {
   if @weekday == :monday { :tuesday } else { :monday }
@@ -114,7 +114,8 @@ table Step                   | odds: Int {
   curve                      | 8
   tilt                       | 2
   put_away_or_pick           | 2
-  borrow                     | 3
+  borrow                     | 5
+  close_notice               | 2
   undo                       | 4
   redo                       | 2
   run                        | 3
@@ -130,6 +131,7 @@ const changes: List<Step> = [:curve, :put_away_or_pick, :borrow, :undo, :redo]
 // Takes a step both on the page and in the model.
 fn Model.play(edit self, tab: BrowserTab, step: Step) {
   open = Int(@weekday)
+  before = (@weekday, @days[open].mounts())
   reader = @days[open].mounts().first_where(it => it.lens == :left_reader)
   match (step, reader) {
     (:curve | :tilt | :put_away_or_pick, none) => {
@@ -153,7 +155,16 @@ fn Model.play(edit self, tab: BrowserTab, step: Step) {
       tab.click(role(:menuitem, @other_day().label))
       lent = @days[Int(@other_day())].mounts()
       @days[open].borrow(lent)
+      opening = if @days[open].mounts() == before.1 {
+        "Nothing changed by borrowing"
+      } else {
+        "Borrowed"
+      }
+
+      @notice = "{opening} from {@other_day().label}"
+      return
     }
+    (:close_notice, _) => if @notice.take() is not none { tab.click("Dismiss") }
     (:undo, _) => {
       tab.press("ctrl+z")
       @days[open].step_by(-1)
@@ -177,6 +188,9 @@ fn Model.play(edit self, tab: BrowserTab, step: Step) {
     (:other_tab_builds_elsewhere, _) => @build_in_other_tab(tab, @other_day())
     (:other_tab_builds_unheard, _) => @build_in_other_tab(tab, @weekday, is_heard: false)
   }
+
+  // A notice lasts only while the same day is open, with the same rig.
+  if (@weekday, @days[open].mounts()) != before { @notice = none }
 }
 
 // Another tab tilts the right reader, after which there's nothing that this one may undo.
@@ -196,10 +210,12 @@ fn Model.check(self, tab: BrowserTab) {
   open = @days[Int(@weekday)]
   expect tab.is_enabled("Undo") == (open.at > 0)
   expect tab.is_enabled("Redo") == (open.at < open.versions.size - 1)
+  expect tab.texts(css(".toast")).map(text => Text(text.cut('.').0))
+    == [@notice].filter_map(it => it)
 }
 
 // Each step runs in Chromium, so this draws a few long sessions itself, and not hundreds.
-test "whatever a player does, what's saved and what can be undone agree with a plain model" {
+test "whatever a player does, the save, Undo, Redo and the notice agree with a plain model" {
   set_time_limit(4m)
   var rng = random.new(each(0..3))
   steps = Step.all.flat_map(step => List.filled(step.odds, step))
