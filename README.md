@@ -41,7 +41,8 @@ The ticket doesn't say what becomes of a lens that can't come. The rules of a ri
 - **A lens that isn't in the open day's drawer stays behind.** A day that has only such lenses can still be chosen, and changes nothing.
 - **So does a lens that would have no room** beside one of yours that's staying. Neither is nudged aside. If you have that lens up already, it stays where you had it, and may keep another from coming in turn.
 - **The lenses move all at once,** so two can swap places, and one can take the spot that another is leaving.
-- **The page names** the day, the lenses that were put up, those that were moved, and those that stayed behind and why. A lens that already stood as borrowed isn't named. That's a toast, which stays for ten seconds. Only the newest toast shows, and on a desktop it stands over the title.
+- **The page names** the day, the lenses that were put up, those that were moved, and those that stayed behind and why. A lens that already stood as borrowed isn't named. That's a toast, which on a desktop stands over the title.
+- **That notice goes** as soon as the open day's saved rig changes, by any means or from another tab, or another day is opened. Otherwise it stays for ten seconds, or longer under the pointer, unless it's closed or replaced. There's one toast at a time, and none comes back, including the one that there's no room for a lens.
 
 ## Blame and saves
 
@@ -132,7 +133,7 @@ It's all in site/src.
 |-|-|
 | The light | optics, arc, lens, town, sun, light, heat |
 | The game | order, week, rig, day, report, glance, forecast, beam, grip, progress, salvage, trail, loan |
-| The page's state | diary (what's saved), workshop (building), lookahead (the aids to aiming), daytime (running), keys |
+| The page's state | diary (what's saved), workshop (building), lookahead (the aids to aiming), daytime (running), news (the toast), keys |
 | The canvas | paint/ |
 | The markup | app, views/ |
 

@@ -59,8 +59,8 @@ main > [role="tabpanel"] { margin: 0; padding: 0; }
 .panel { border-radius: var(--radius); background: var(--panel); }
 .scene { overflow: hidden; }
 
-/* Only the newest news shows, since a pile of toasts would hide the town. */
-.toast ~ .toast[data-kind="info"] { display: none; }
+/* A toast has a button only so that news.stet can end it. */
+.toast button:empty { display: none; }
 
 /* In its usual corner a toast would hide "Run the day", so it stands over the title. */
 @media (width >= 60rem) {

@@ -5,6 +5,7 @@ import widgets/tooltips
 import ./daytime
 import ./diary
 import ./keys
+import ./news
 import ./progress { Progress }
 import ./salvage
 import ./views/bench { Bench }
@@ -28,6 +29,10 @@ claim never uses Storage.set except [diary.save]
 claim never uses Progress.new except [diary.slot, salvage.of_damaged, Progress.is_untouched]
 claim never uses Progress.from_parts except [salvage.of_damaged]
 claim never uses salvage.of_damaged except [diary.salvaged, diary.look_for_damage]
+
+// Every toast is shown by `tell`, which ends the one before.
+claim never uses toasts.show
+claim never uses toasts.show_with_button except [news.tell]
 
 view Page() {
   <div class="game dark" on.keydown={keys.press(event, keys.anywhere)}>

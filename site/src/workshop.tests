@@ -1,7 +1,8 @@
 // Borrowing another day's setup, as a player does it.
 import test_tabs { BrowserTab, css, open_tab, role, wait }
 import ./player {
-  forecasts, open_with, run_to_evening, save_from_other_tab, saved_by, settle, sliders,
+  drag, forecasts, open_with, point_at, run_to_evening, save_from_other_tab, saved_by, settle,
+  sliders,
 }
 import ./rigs { mount, rig_of, solution, whole_day }
 
@@ -240,6 +241,42 @@ test "closing a borrowing's notice doesn't bring back the one that it replaced" 
   for _ in 0..2 { borrow_from(tab, "Monday") }
   expect notices(tab) == ["Nothing changed by borrowing from Monday."]
   tab.click("Dismiss")
+  expect notices(tab) == []
+}
+
+test "a borrowing's notice outlasts a drag that's canceled, and another day's change" {
+  tab = after_monday(:tuesday, [])
+  borrow_from(tab, "Monday")
+  point_at(tab, 55.0, 24.0)
+  tab.pointer_down()
+  point_at(tab, 30.0, 40.0)
+  tab.press("escape")
+  tab.pointer_up()
+  save_from_other_tab(tab, it => it.keep(rig_of(:monday, [])))
+  expect notices(tab) == [both_put_up] and tab.texts(css(".toast button")) == ["×"]
+
+  drag(tab, (55.0, 24.0), (30.0, 40.0))
+  expect notices(tab) == []
+}
+
+test "the notice of no room and a borrowing's replace each other for good" {
+  crowd = [
+    mount(:left_reader, 26, 34, 0, 0), mount(:smoked, 60, 34, 0, 0),
+    mount(:right_reader, 94, 34, 0, 0),
+  ]
+  tab = open_with([rig_of(:tuesday, crowd), rig_of(:saturday, crowd)])
+  tab.click("Sat")
+  tab.click("Monocle")
+  borrow_from(tab, "Tuesday")
+  expect notices(tab) == ["Nothing changed by borrowing from Tuesday."]
+  tab.click("Dismiss")
+  expect notices(tab) == []
+
+  borrow_from(tab, "Tuesday")
+  tab.click("Monocle")
+  wait(4s)
+  expect notices(tab) == ["There's no room for it. Move the other lenses aside."]
+  wait(1s)
   expect notices(tab) == []
 }
 

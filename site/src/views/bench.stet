@@ -1,12 +1,12 @@
 // The drawer of lenses, and the controls for the one that's selected.
 import icons { Icon }
 import widgets/menus
-import widgets/toasts
 import ../daytime
 import ../diary
 import ../lens {
   Lens, Mount, first_place, highest, hollowest, last_place, lowest, roundest, steepest,
 }
+import ../news
 import ../sun
 import ../week { Weekday }
 import ../workshop
@@ -41,7 +41,7 @@ view DrawerLens(lens: Lens) {
     aria-pressed={@is_mounted and workshop.selected == lens}
     on.click={
       if not workshop.pick(lens) {
-        toasts.show("There's no room for it. Move the other lenses aside.")
+        news.tell("There's no room for it. Move the other lenses aside.", 5s)
       }
     }
   >
@@ -60,7 +60,7 @@ view DrawerLens(lens: Lens) {
 
 view BorrowMenu() {
   fn borrow(from: Weekday) {
-    if workshop.borrow(from) is some(loan) { toasts.show(loan.notice(), duration: 10s) }
+    if workshop.borrow(from) is some(loan) { news.tell(loan.notice(), 10s, about: loan.after) }
   }
 
   <menus.Menu class="small borrow" popup_label="Days to borrow from">
