@@ -21,6 +21,7 @@ It's written in Stet, whose pages are experimental. This one has been tried only
 
 - **A swipe that scrolls changes nothing,** wherever it begins: not the rig, the save, Undo, Redo or the held sun. A slider waits to see what a finger does, and is set only by a tap or a slide along it. A touch that stops a gliding page isn't a tap.
 - **A swipe on the picture scrolls too,** unless it begins on a lens, or on the selected lens's handles or knob. Then it drags that, and no finger scrolls until it's let go. So swipes reach every control in any window, and starting a day brings the town back into sight.
+- **A double click or tap on a button that closes** the report, "How to play" or a menu does just what one does. A second press in that place within half a second is dropped, whatever is under it.
 
 ## Looking ahead
 
@@ -133,7 +134,7 @@ It's all in site/src.
 |-|-|
 | The light | optics, arc, lens, town, sun, light, heat |
 | The game | order, week, rig, day, report, glance, forecast, beam, grip, progress, salvage, trail, loan |
-| The page's state | diary (what's saved), workshop (building), lookahead (the aids to aiming), daytime (running), news (the toast), keys |
+| The page's state | diary (what's saved), workshop (building), lookahead (the aids to aiming), daytime (running), news (the toast), keys, double_press |
 | The canvas | paint/ |
 | The markup | app, views/ |
 

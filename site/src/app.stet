@@ -1,9 +1,11 @@
+import browser
 import icons { Icon }
 import widgets/tabs
 import widgets/toasts
 import widgets/tooltips
 import ./daytime
 import ./diary
+import ./double_press
 import ./keys
 import ./news
 import ./progress { Progress }
@@ -35,7 +37,11 @@ claim never uses toasts.show
 claim never uses toasts.show_with_button except [news.tell]
 
 view Page() {
-  <div class="game dark" on.keydown={keys.press(event, keys.anywhere)}>
+  <div
+    class="game dark"
+    on.keydown={keys.press(event, keys.anywhere)}
+    on.mount={double_press.watch(element)}
+  >
     <header class="masthead">
       <h1><Icon name={icons.glasses}/>"The Giant's Spare Spectacles"</h1>
       <Week/>

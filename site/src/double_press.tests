@@ -1,6 +1,6 @@
 // A double click or tap whose first half closes something, and uncovers the page for its second.
 import test_tabs { BrowserTab, css, wait }
-import ./player { open_with, run_to_evening, sliders, swipe }
+import ./player { open_with, run_to_evening, sliders, swipe, uppermost }
 import ./rigs { mount, rig_of }
 
 with test_tabs
@@ -16,13 +16,21 @@ test "a double click on Adjust holds the sun at the smoke's time" {
   expect tab.texts(css(".controls h3")) == ["Left reader"] and sliders(tab) == "50 28 0 40"
 }
 
-fn double_press(tab: BrowserTab, target: Str, is_finger: Bool) {
-  if not is_finger { return tab.double_click(target) }
-  tab.hover(target)
-  box = tab.bounding_box(target)
-  for slip in [0.0, 3.0] {
-    swipe(tab, (box.x + box.width / 2.0 + slip, box.y + box.height / 2.0), (0.0, 0.0))
+// It goes by the button's place, since an open menu's own button is under a veil.
+fn press(tab: BrowserTab, button: Str, count: Int, is_finger: Bool) {
+  if tab.count(css("dialog")) > 0 { tab.hover(button) }
+  (box, surface) = (tab.bounding_box(button), css(uppermost(tab)))
+  (x, y) = (box.x + box.width / 2.0, box.y + box.height / 2.0)
+  if is_finger {
+    for i in 0..count { swipe(tab, (x + 3.0 * F64(i), y), (0.0, 0.0)) }
+    return
   }
+
+  corner = tab.bounding_box(surface)
+  tab.point_at(surface, x - corner.x, y - corner.y)
+  if count == 2 { return tab.double_click(surface) }
+  tab.pointer_down()
+  tab.pointer_up()
 }
 
 // The save, and all that a stray press could move, select, open or focus.
@@ -57,13 +65,34 @@ test "in any window, a double press on a button that closes something does just 
       wait(1s)
       tab.click(opener)
       wait(1s)
-      if presses == 2 {
-        double_press(tab, closer, is_finger)
-        expect (closer, outcome(tab)) == (closer, once)
-      } else {
-        tab.click(closer)
-        once = outcome(tab)
-      }
+      press(tab, closer, presses, is_finger)
+      if presses == 1 { once = outcome(tab) }
     }
+
+    expect (closer, outcome(tab)) == (closer, once)
+  }
+}
+
+test "a double click on a menu's button leaves the menu open" {
+  tab = open_with([])
+  tab.double_click("Borrow from")
+  expect tab.count(css("[role=menu]")) == 1
+}
+
+test "a later press in the same place counts, and so does a quick one elsewhere" {
+  set_time_limit(2m)
+  tab = open_with([rig_of(:friday, [mount(:left_reader, 50, 28, 0, 40)])])
+  tab.resize(1024, 600)
+  tab.click("Fri")
+  run_to_evening(tab)
+  tab.click("Adjust at 09:26")
+  if each(true, false) {
+    wait(600ms)
+    tab.pointer_down()
+    tab.pointer_up()
+    expect tab.texts(css("time")) == ["07:40"]
+  } else {
+    tab.click("Time of day")
+    expect tab.texts(css("time")) == ["12:00"]
   }
 }
