@@ -8,7 +8,7 @@ A puzzle about lenses, drawn on a canvas. A giant has left a drawer of spectacle
 
 "How to play" lists the keys. Your rigs and wins are saved in the browser.
 
-Each day has its own Undo, which lasts until the page is reloaded or another tab changes that day's rig. Moves of one slider are undone together, but Undo always stops at a rig that was run, or left for another day.
+Each day has its own Undo, which lasts until the page is reloaded or another tab changes that day's rig. Moves of one slider are undone together, but Undo always stops at a rig that was run, or left for another day. It keeps each day's last 1,000 steps, and no more.
 
     stet run --watch    # serves the page, and needs Node 22.15 or later
     stet test           # the page tests need Chromium
@@ -22,6 +22,7 @@ It's written in Stet, whose pages are experimental. This one has been tried only
 - **A swipe that scrolls changes nothing,** wherever it begins: not the rig, the save, Undo, Redo or the held sun. A slider waits to see what a finger does, and is set only by a tap or a slide along it. A touch that stops a gliding page isn't a tap.
 - **A swipe on the picture scrolls too,** unless it begins on a lens, or on the selected lens's handles or knob. Then it drags that, and no finger scrolls until it's let go. So swipes reach every control in any window, and starting a day brings the town back into sight.
 - **A double click or tap on a button that closes** the report, "How to play" or a menu does just what one does. A second press in that place within half a second is dropped, whatever is under it.
+- **Limits:** a lens stays in hand if the release of the mouse's button is never heard. It then follows the pointer, unsaved, until the next click or Escape. Touch has been tried only in Chromium's emulation, and not on a real phone.
 
 ## Looking ahead
 
@@ -78,6 +79,14 @@ The proofs are about the game's calculations, and about which code can reach a s
 **A borrowed lens stands exactly as it does on the day that it came from.**
 - Proved, of copying one rig's lenses to another: each lens ends up just as you had it or just as the other day has it, and none of yours is put away. A lens stays behind only if it isn't in the drawer, or would have no room whichever of the others came.
 - Only tested: that choosing a day makes that copy, from that day's newest saved rig. So are the menu, the notice, and that the selected lens and the held sun stay.
+
+**A borrowing's notice is true of the open day for as long as it shows.**
+- Proved: every toast comes from one action, `news.tell`.
+- Only tested: that it ends the toast before, and that a notice goes when the rig or the day changes, against a model of random play from two tabs.
+
+**Scrolling never changes a rig, and never strands the player.**
+- Only tested: swipes from every control, and swipes to every control in several shapes of window, before, during and after a run. So are double presses.
+- Tried by hand: the touch that stops a gliding page, and a double click that's slower than half a second.
 
 **Borrowing changes no other day's rig and no win, and one Undo takes it back.**
 - Proved: borrowing makes a rig for the same day, and saving that leaves the other days' rigs and the wins. It can't reach the code that records a win or turns to another day. If the rig changed, one Undo gives exactly the rig from before, and if it didn't, Undo and Redo are as they were.
@@ -138,6 +147,6 @@ It's all in site/src.
 | The canvas | paint/ |
 | The markup | app, views/ |
 
-The first two rows have no vars or views. rigs.tests has a solution to each day, polygons.tests has the slow model of the light, diary.tests has a model of saving and Undo, and workshop.tests has the cases of borrowing.
+The first two rows have no vars or views. rigs.tests has a solution to each day, polygons.tests has the slow model of the light, diary.tests has a model of saving, Undo and the notice, workshop.tests has the cases of borrowing, and touch.tests has those of scrolling.
 
 The page uses Stet's look, icons, dialog, menus, tabs, toasts, tooltips, shortcuts, data_table and undo. It leaves out extra/zoomable, which pans by dragging, because here a drag moves a lens and the whole town has to stay in sight. The notice of a damaged save is the look's alert and not a toast, which would cover part of the page for as long as it stayed. The charts are SVG written by hand, since there's no part for them.
