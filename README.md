@@ -22,7 +22,7 @@ It's written in Stet, whose pages are experimental. This one has been tried only
 - **A swipe that scrolls changes nothing,** wherever it begins: not the rig, the save, Undo, Redo or the held sun. A slider waits to see what a finger does, and is set only by a tap or a slide along it. A touch that stops a gliding page isn't a tap.
 - **A swipe on the picture scrolls too,** unless it begins on a lens, or on the selected lens's handles or knob. Then it drags that, and no finger scrolls until it's let go. So swipes reach every control in any window, and starting a day brings the town back into sight.
 - **A double click or tap on a button that closes** the report, "How to play" or a menu does just what one does. A second press in that place within half a second is dropped, whatever is under it.
-- **Limits:** a lens stays in hand if the release of the mouse's button is never heard. It then follows the pointer, unsaved, until the next click or Escape. Touch has been tried only in Chromium's emulation, and not on a real phone.
+- **Limits:** a lens stays in hand if the release of the mouse's button is never heard. It then follows the pointer, unsaved, until a click lets it go or Escape puts it back. Touch has been tried only in Chromium's emulation, and not on a real phone.
 
 ## Looking ahead
 

@@ -40,7 +40,8 @@ pub view Stage() {
   // A finger scrolls the page from the picture too, unless one has hold of a lens.
   live pins_page = workshop.is_dragging and not @is_mouse
 
-  // A second finger may land anywhere.
+  // A second finger may land anywhere. The picture has its own listener as well, since the browser
+  // waits only for one that was there before the finger.
   task pin_page {
     run while @pins_page
 
